@@ -1,0 +1,45 @@
+// A simulated clock. It's set at regular times, and between them it drifts and its doubt grows.
+import ./timing { Micros, Reading, millisecond, second }
+
+pub const sync_period = 10 * second
+
+// The fastest drift that a clock's bounds allow for, in parts per million.
+pub const allowed_drift = 500
+
+const million = 1_000_000
+
+// Parts per million. A clock may be up to a tenth too fast or too slow.
+pub type Drift = Int where -100_000 <= it <= 100_000
+pub type Doubt = Micros where it >= 0
+
+pub data DriftingClock {
+  doubt: Doubt = 4 * millisecond,  // How far off it admits that it may be, when it's just been set.
+  offset: Micros = 0,              // How far off it really is then.
+  drift: Drift = 0,
+  jumped: Micros = 0,  // A further error, which lasts until `jump_ends`.
+  jump_ends: Micros = 0,
+}
+
+pub fn DriftingClock.reading(self, now: Micros) -> Reading {
+  require now >= 0
+
+  // A clock stays within its bounds unless it's set badly, drifts too fast or jumps.
+  claim if -@doubt <= @offset <= @doubt and @drift.abs() <= allowed_drift and now >= @jump_ends {
+    result.contains(now)
+  }
+
+  since_sync = now % sync_period
+  shown = now + @offset + since_sync * @drift / million + @jump_error(now)
+  doubt = @doubt + (since_sync * allowed_drift).ceil_div(million)
+  Reading { earliest: shown - doubt, latest: shown + doubt }
+}
+
+// Moves the clock without its knowing, until it's next set.
+pub fn DriftingClock.jump(edit self, now: Micros, amount: Micros) {
+  @jumped = @jump_error(now) + amount
+  @jump_ends = now - now % sync_period + sync_period
+}
+
+fn DriftingClock.jump_error(self, now: Micros) -> Micros {
+  if now < @jump_ends { @jumped } else { 0 }
+}
