@@ -1,0 +1,51 @@
+// Every committed version of one price or plan.
+import ./change { ChangeId }
+import ./tariff { Definition }
+import ./timing { Micros }
+
+pub data Version { timestamp: Micros, change: ChangeId, definition: Definition }
+
+// Changes that overlap may share a timestamp. Every shard breaks the tie in the same way.
+pub fn Version.is_newer_than(self, other: Version) -> Bool {
+  @timestamp > other.timestamp
+    or (@timestamp == other.timestamp and @change.number > other.change.number)
+}
+
+pub type History { pub readonly versions: List<Version> = [] }
+  claim every later in 0..@versions.size {
+    every earlier in 0..later { not @versions[earlier].is_newer_than(@versions[later]) }
+  }
+
+pub fn History.new() -> History { History {} }
+
+pub fn History.at(self, timestamp: Micros) -> Version? {
+  // It's the newest version that isn't after the timestamp, if there's any.
+  claim if result is some(found) { @versions.has(found) and found.timestamp <= timestamp }
+  claim every version in @versions {
+    if version.timestamp <= timestamp { result is some(found) and not version.is_newer_than(found) }
+  }
+
+  count = @count_up_to(timestamp)
+  if count == 0 { none } else { @versions[count - 1] }
+}
+
+fn History.count_up_to(self, timestamp: Micros) -> Int {
+  claim 0 <= result <= @versions.size
+  claim every i, version in @versions { (version.timestamp <= timestamp) == (i < result) }
+
+  @versions.partition_point(version => version.timestamp <= timestamp)
+}
+
+// Versions may be added in any order.
+pub fn History.add(edit self, version: Version) {
+  claim every other: Version {
+    @versions.has(other) == (other == version or (old @versions).has(other))
+  }
+
+  claim every earlier: Micros {
+    if earlier < version.timestamp { @at(earlier) == (old self).at(earlier) }
+  }
+
+  position = @versions.partition_point(other => version.is_newer_than(other))
+  @versions.insert(position, version)
+}

@@ -1,0 +1,135 @@
+// What a shard keeps on its disk: its versions, and the promises that it has made about them.
+import ./change { ChangeId, Outcome, Writes }
+import ./history { History, Version }
+import ./timing { Micros, Reading }
+
+// A change that this shard has voted for, and whose outcome it hasn't heard.
+data Prepared { proposal: Micros, writes: Writes }
+
+type Histories = Map<Text, History>
+
+pub type Shard {
+  histories: Histories = Map(),
+  undecided: Map<ChangeId, Prepared> = Map(),
+  floor: Micros = 0,  // Every proposal from now on will be above this.
+  pub readonly proposals: Map<ChangeId, Micros> = Map(),
+  pub readonly outcomes: Map<ChangeId, Outcome> = Map(),
+}
+  claim every id, prepared in @undecided {
+    @proposals.get(id) == prepared.proposal and not @outcomes.has(id)
+  }
+  claim every id, _ in @proposals { @undecided.has(id) or @outcomes.has(id) }
+  // Every version comes from a change that was committed at that timestamp.
+  claim every name: Text {
+    every version: Version {
+      if @holds(name, version) {
+        @outcomes.get(version.change) == :committed(version.timestamp)
+      }
+    }
+  }
+  // Once a read's answer is final, nothing changes it.
+  claim every method { @keeps_answers_of(old self) }
+
+pub type ReadResult =
+  | answer(Version?)
+  | undecided(ChangeId)  // This change may yet commit at or before the timestamp.
+  | too_early            // The timestamp is surely still to come.
+
+pub fn Shard.new() -> Shard { Shard {} }
+
+pub spec fn Shard.holds(self, name: Str, version: Version) -> Bool {
+  has_version(@histories, name, version)
+}
+
+// Whether this is what a read finds, and no change can still land at or before its timestamp.
+pub spec fn Shard.is_final(self, name: Str, timestamp: Micros, answer: Version?) -> Bool {
+  timestamp <= @floor
+    and (every _, prepared in @undecided { not prepared.may_alter(name, timestamp) })
+    and answer == version_at(@histories, name, timestamp)
+}
+
+pub spec fn Shard.keeps_answers_of(self, earlier: Shard) -> Bool {
+  every name: Text {
+    every timestamp: Micros {
+      every answer: Version? {
+        if earlier.is_final(name, timestamp, answer) { @is_final(name, timestamp, answer) }
+      }
+    }
+  }
+}
+
+// Votes for a change, and returns the lowest timestamp that it may take. If it's asked again, it
+// gives the same one.
+pub fn Shard.prepare(edit self, id: ChangeId, writes: Writes, now: Reading) -> Micros {
+  claim @proposals.get(id) == result
+
+  if @proposals.get(id) is some(earlier) { return earlier }
+  proposal = max(now.latest, @floor + 1)
+  @proposals[id] = proposal
+
+  // An abort can overtake the request to prepare.
+  if not @outcomes.has(id) { @undecided[id] = Prepared { proposal, writes } }
+  proposal
+}
+
+// Applies a change's outcome, unless it already has.
+pub fn Shard.decide(edit self, id: ChangeId, outcome: Outcome) {
+  require if outcome is :committed(timestamp) {
+    @proposals.get(id) is some(proposal) and proposal <= timestamp
+  }
+
+  // A commit stores all that was prepared.
+  claim if (old @undecided).get(id) is some(held) and outcome is :committed(timestamp) {
+    every name, definition in held.writes {
+      @holds(name, Version { timestamp, change: id, definition })
+    }
+  }
+
+  if @outcomes.has(id) { return }
+  @outcomes[id] = outcome
+  prepared = @undecided.swap_remove(id) else return
+  if outcome is :committed(timestamp) {
+    add_versions(edit @histories, id, timestamp, prepared.writes)
+    @floor = max(@floor, timestamp)
+  }
+}
+
+pub fn Shard.read(edit self, name: Str, timestamp: Micros, now: Reading) -> ReadResult {
+  // Only a final answer is given.
+  claim if result is :answer(answer) { @is_final(name, timestamp, answer) }
+
+  // A read never waits without cause.
+  claim (result is :too_early) == (timestamp > now.latest)
+  claim if result is :undecided(id) {
+    @undecided.get(id) is some(held) and held.proposal <= timestamp and held.writes.has(name)
+  }
+
+  // Answering now would raise the floor, and so make the next changes wait longer.
+  if timestamp > now.latest { return :too_early }
+
+  // The floor rises even if the read has to wait, so that newer changes can't hold it up too.
+  @floor = max(@floor, timestamp)
+  for id, prepared in @undecided {
+    if prepared.may_alter(name, timestamp) { return :undecided(id) }
+  }
+
+  :answer(version_at(@histories, name, timestamp))
+}
+
+fn Prepared.may_alter(self, name: Str, timestamp: Micros) -> Bool {
+  @proposal <= timestamp and @writes.has(name)
+}
+
+spec fn has_version(histories: Histories, name: Str, version: Version) -> Bool {
+  histories.get(name) is some(history) and history.versions.has(version)
+}
+
+fn version_at(histories: Histories, name: Str, timestamp: Micros) -> Version? {
+  (try histories.get(name)).at(timestamp)
+}
+
+fn add_versions(edit histories: Histories, change: ChangeId, timestamp: Micros, writes: Writes) {
+  for name, definition in writes {
+    histories.get_or_insert(name, History()).add(Version { timestamp, change, definition })
+  }
+}

@@ -1,0 +1,57 @@
+import ./tariff
+
+const first = ChangeId { number: 1, coordinator: 0 }
+const second = ChangeId { number: 2, coordinator: 0 }
+
+fn around(time: Micros) -> Reading { Reading { earliest: time - 5, latest: time + 5 } }
+fn local_price() -> Writes { Map.of_pairs([("local", tariff.Definition.price(10))]) }
+
+fn found(change: ChangeId, timestamp: Micros) -> ReadResult {
+  :answer(Version { timestamp, change, definition: :price(10) })
+}
+
+test "a read waits only for a change that could alter it" {
+  var shard = Shard()
+  expect shard.prepare(first, local_price(), around(100)) == 105
+  expect shard.read("local", 104, around(200)) == :answer(none)
+  expect shard.read("local", 105, around(200)) == :undecided(first)
+  expect shard.read("abroad", 105, around(200)) == :answer(none)
+
+  shard.decide(first, :committed(110))
+  expect shard.read("local", 109, around(200)) == :answer(none)
+  expect shard.read("local", 110, around(200)) == found(first, 110)
+}
+
+test "a read of the future waits, and doesn't hold up changes" {
+  var shard = Shard()
+  expect shard.read("local", 106, around(100)) == :too_early
+  expect shard.prepare(first, local_price(), around(100)) == 105
+}
+
+test "a clock that falls back can't put a change under a read or a commit" {
+  var shard = Shard()
+  expect shard.read("local", 900, around(900)) == :answer(none)
+  expect shard.prepare(first, local_price(), around(100)) == 901
+  shard.decide(first, :committed(950))
+  expect shard.prepare(second, local_price(), around(100)) == 951
+}
+
+test "repeated requests change nothing" {
+  var shard = Shard()
+  for time in [100, 300] {
+    expect shard.prepare(first, local_price(), around(time)) == 105
+    shard.decide(first, :committed(105))
+  }
+
+  expect shard.histories["local"].versions.size == 1
+  expect shard.read("local", 400, around(400)) == found(first, 105)
+}
+
+test "an aborted change leaves no trace, even if the abort arrives first" {
+  var shard = Shard()
+  _ = shard.prepare(first, local_price(), around(100))
+  shard.decide(first, :aborted)
+  shard.decide(second, :aborted)
+  _ = shard.prepare(second, local_price(), around(100))
+  expect shard.read("local", 200, around(200)) == :answer(none)
+}
