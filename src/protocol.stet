@@ -1,0 +1,30 @@
+// What nodes say to each other, and what a node asks of the machine that it runs on.
+import ./change { ChangeId, Outcome, Writes }
+import ./tariff { NodeId }
+import ./timing { Micros, Reading, millisecond, second }
+
+// Any message may be lost, delayed, overtaken or delivered twice.
+pub type Message =
+  | prepare(ChangeId, Writes)
+  | vote(ChangeId, proposal: Micros)
+  | decision(ChangeId, Outcome)
+  | confirmation(ChangeId)
+
+// A timer that repeats a request carries its own length, so that the next one can be longer.
+pub type Timer =
+  | votes_due(ChangeId, pause: Micros)
+  | commit_wait(ChangeId)
+  | confirmations_due(ChangeId, pause: Micros)
+
+// What a node tells its users.
+pub type Notice =
+  | stamped(ChangeId, timestamp: Micros)  // The commit wait has begun.
+  | finished(ChangeId, Outcome)
+
+pub type Action = send(to: NodeId, Message) | set_timer(delay: Micros, Timer) | tell(Notice)
+
+pub const first_pause = 50 * millisecond
+const longest_pause = 5 * second
+
+// How long to wait for a reply, after waiting for `pause` in vain.
+pub fn next_pause(pause: Micros) -> Micros { min(2 * pause, longest_pause) }

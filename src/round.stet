@@ -1,0 +1,131 @@
+// A coordinator's rules for one change: collect the votes, pick a timestamp, wait until that has
+// surely passed, and only then announce it.
+import ./change { Change, Outcome }
+import ./protocol { Action, first_pause, next_pause }
+import ./tariff { NodeId }
+import ./timing { Micros, Reading, millisecond }
+
+// A change is aborted if a vote is still missing after a pause this long, which is the sixth.
+const last_pause_for_votes = 1600 * millisecond
+
+pub type Stage = voting | waiting(timestamp: Micros) | decided(Outcome)
+
+pub type Cue =
+  | vote(from: NodeId, proposal: Micros)
+  | votes_due(pause: Micros)
+  | commit_wait_over
+  | confirmation(from: NodeId)
+  | confirmations_due(pause: Micros)
+  | restart
+
+pub type Round {
+  pub readonly change: Change,
+  pub readonly begun: Reading,
+  pub readonly votes: Map<NodeId, Micros> = Map(),
+  pub readonly stage: Stage = :voting,
+  unconfirmed: Set<NodeId>,  // The participants that may not have heard the outcome.
+}
+  claim if @stage.timestamp() is some(timestamp) { @allows(timestamp) }
+  // A decision is never taken back.
+  claim every method {
+    if old @stage is :decided(_) { @stage == old @stage }
+  }
+
+// The timestamp isn't before the change began, or below any participant's proposal.
+pub spec fn Round.allows(self, timestamp: Micros) -> Bool {
+  timestamp >= @begun.latest and every shard, _ in @change.writes {
+    @votes.get(shard) is some(proposal) and proposal <= timestamp
+  }
+}
+
+pub fn Stage.timestamp(self) -> Micros? {
+  match self {
+    :waiting(timestamp) | :decided(:committed(timestamp)) => timestamp
+    :voting | :decided(:aborted) => none
+  }
+}
+
+pub fn Round.new(change: Change, now: Reading) -> Round {
+  Round { change, begun: now, unconfirmed: Set.of(change.writes.keys()) }
+}
+
+pub fn Round.start(self) -> List<Action> { @ask_for_votes(first_pause) }
+
+pub fn Round.is_over(self) -> Bool { @unconfirmed.is_empty() }
+
+pub fn Round.step(edit self, cue: Cue, now: Reading) -> List<Action> {
+  // A change commits only when its timestamp has surely passed.
+  claim if @stage is :decided(:committed(timestamp)) {
+    @stage == old @stage or timestamp < now.earliest
+  }
+
+  // It waits no longer than that.
+  claim if cue is :commit_wait_over | :restart and @stage is :waiting(timestamp) {
+    timestamp >= now.earliest
+      and result is [:set_timer(delay, :commit_wait(_))]
+      and now.earliest + delay == timestamp + 1
+  }
+
+  match (@stage, cue) {
+    (:voting, :vote(from, proposal)) => @count_vote(from, proposal, now)
+    (:voting, :votes_due(pause)) if pause < last_pause_for_votes =>
+      @ask_for_votes(next_pause(pause))
+    // Aborting after a crash means that votes needn't be saved as they come in.
+    (:voting, :votes_due(_) | :restart) => @decide(:aborted)
+    (:waiting(timestamp), :commit_wait_over | :restart) => @commit_or_wait(timestamp, now)
+    (:decided(_), :confirmation(from)) => {
+      _ = @unconfirmed.swap_remove(from)
+      []
+    }
+    (:decided(outcome), :confirmations_due(pause)) => @announce(outcome, next_pause(pause))
+    (:decided(outcome), :restart) => @announce(outcome, first_pause)
+    else => []  // A late message or timer, from an earlier stage.
+  }
+}
+
+fn Round.ask_for_votes(self, pause: Micros) -> List<Action> {
+  var actions = List<Action>()
+  for shard, writes in @change.writes {
+    if not @votes.has(shard) { actions.push(:send(shard, :prepare(@change.id, writes))) }
+  }
+
+  actions + [:set_timer(pause, :votes_due(@change.id, pause))]
+}
+
+fn Round.count_vote(edit self, from: NodeId, proposal: Micros, now: Reading) -> List<Action> {
+  require @stage is :voting
+
+  @votes[from] = proposal
+  timestamp = @lowest_timestamp() else return []
+  [:tell(:stamped(@change.id, timestamp))] + @commit_or_wait(timestamp, now)
+}
+
+// Returns none while a vote is missing.
+fn Round.lowest_timestamp(self) -> Micros? {
+  var timestamp = @begun.latest
+  for shard, _ in @change.writes { timestamp = max(timestamp, try @votes.get(shard)) }
+  timestamp
+}
+
+fn Round.commit_or_wait(edit self, timestamp: Micros, now: Reading) -> List<Action> {
+  proved require @stage is not :decided(_) and @allows(timestamp)
+
+  if now.is_surely_after(timestamp) { return @decide(:committed(timestamp)) }
+  @stage = :waiting(timestamp)
+  [:set_timer(timestamp + 1 - now.earliest, :commit_wait(@change.id))]
+}
+
+fn Round.decide(edit self, outcome: Outcome) -> List<Action> {
+  proved require @stage is not :decided(_)
+  proved require if outcome is :committed(timestamp) { @allows(timestamp) }
+
+  @stage = :decided(outcome)
+  [:tell(:finished(@change.id, outcome))] + @announce(outcome, first_pause)
+}
+
+fn Round.announce(self, outcome: Outcome, pause: Micros) -> List<Action> {
+  if @is_over() { return [] }
+  var actions = List<Action>()
+  for shard in @unconfirmed { actions.push(:send(shard, :decision(@change.id, outcome))) }
+  actions + [:set_timer(pause, :confirmations_due(@change.id, pause))]
+}
