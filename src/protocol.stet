@@ -1,7 +1,14 @@
 // What nodes say to each other, and what a node asks of the machine that it runs on.
+import ./bill { Bill }
 import ./change { ChangeId, Outcome, Writes }
-import ./tariff { NodeId }
-import ./timing { Micros, Reading, millisecond, second }
+import ./history { Version }
+import ./tariff { Item, NodeId }
+import ./timing { Micros, millisecond, second }
+
+// Each time that a call is priced has its own number.
+pub type PricingId = Size
+
+pub data Query { pricing: PricingId, item: Item, timestamp: Micros }
 
 // Any message may be lost, delayed, overtaken or delivered twice.
 pub type Message =
@@ -9,17 +16,21 @@ pub type Message =
   | vote(ChangeId, proposal: Micros)
   | decision(ChangeId, Outcome)
   | confirmation(ChangeId)
+  | query(Query)
+  | answer(Query, Version?)
 
 // A timer that repeats a request carries its own length, so that the next one can be longer.
 pub type Timer =
   | votes_due(ChangeId, pause: Micros)
   | commit_wait(ChangeId)
   | confirmations_due(ChangeId, pause: Micros)
+  | answer_due(Query, pause: Micros)
 
 // What a node tells its users.
 pub type Notice =
   | stamped(ChangeId, timestamp: Micros)  // The commit wait has begun.
   | finished(ChangeId, Outcome)
+  | priced(PricingId, Bill)
 
 pub type Action = send(to: NodeId, Message) | set_timer(delay: Micros, Timer) | tell(Notice)
 
