@@ -25,11 +25,17 @@ pub type Timer =
   | commit_wait(ChangeId)
   | confirmations_due(ChangeId, pause: Micros)
   | answer_due(Query, pause: Micros)
+  | early_query(from: NodeId, Query)
+
+// Why a shard can't answer a query yet.
+pub type Hold = undecided(ChangeId) | too_early
 
 // What a node tells its users.
 pub type Notice =
   | stamped(ChangeId, timestamp: Micros)  // The commit wait has begun.
   | finished(ChangeId, Outcome)
+  | applied(ChangeId, Outcome)  // This node's shard has heard the outcome.
+  | held(PricingId, Hold)
   | priced(PricingId, Bill)
 
 pub type Action = send(to: NodeId, Message) | set_timer(delay: Micros, Timer) | tell(Notice)
