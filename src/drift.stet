@@ -9,7 +9,9 @@ pub const allowed_drift = 500
 const million = 1_000_000
 
 // Parts per million. A clock may be up to a tenth too fast or too slow.
-pub type Drift = Int where -100_000 <= it <= 100_000
+pub const max_drift = 100_000
+
+pub type Drift = Int where -max_drift <= it <= max_drift
 pub type Doubt = Micros where it >= 0
 
 pub data DriftingClock {

@@ -1,10 +1,13 @@
 // Prices, plans, and what a call costs under them.
 
-// These ranges keep the product of a rate and a call's length within 64 bits.
-pub type Seconds = Int where 0 <= it <= 1_000_000_000
-pub type Step = Int where 1 <= it <= 1_000_000_000
+// These limits keep the product of a rate and a call's length within 64 bits.
+pub const max_seconds = 1_000_000_000
+pub const max_rate: FineCents = 1_000_000
+
+pub type Seconds = Int where 0 <= it <= max_seconds
+pub type Step = Int where 1 <= it <= max_seconds
 pub type FineCents = Decimal(3)
-pub type Rate = FineCents where 0 <= it <= 1_000_000  // Cents per minute.
+pub type Rate = FineCents where 0 <= it <= max_rate  // Cents per minute.
 
 pub type NodeId = Size
 

@@ -1,0 +1,80 @@
+import ./drift { DriftingClock }
+import ./scenario { Network }
+
+const shards = "shard a holds plans basic\nshard b holds prices local\n"
+
+test "every kind of line" {
+  parsed = parse(
+    shards + """
+      clock b drift -200 doubt 7ms offset -1.5ms  # in any order
+      network delay 2ms jitter 3ms loss 10 repeat 5
+
+      at 0ms change launch via b: local rate 2.5; basic price local step 60 free 5
+      at 1s call ann via a: plan basic seconds 90 started 20ms
+      at 2s reprice ann via b
+      at 4us crash a for 1s
+      at 5us isolate b for 2s
+      at 6us jump b by -3ms
+      """
+  )
+
+  expect parsed.shards[1].clock == DriftingClock { doubt: 7000, offset: -1500, drift: -200 }
+  expect parsed.network == Network { delay: 2000, jitter: 3000, loss: 10, repeat: 5 }
+  expect parsed.events == [
+    (0, :change(0)),
+    (1_000_000, :price(0)),
+    (2_000_000, :price(1)),
+    (4, :crash(0, 1_000_000)),
+    (5, :isolate(1, 2_000_000)),
+    (6, :jump(1, -3000)),
+  ]
+
+  launch = parsed.changes[0].change
+  expect launch.id == ChangeId { number: 0, coordinator: 1 }
+  expect launch.writes[1]["local"] == :price(2.5)
+  expect launch.writes[0]["basic"]
+    == :plan(Plan { price: Item { shard: 1, name: "local" }, free: 5, step: 60 })
+
+  call = Call { plan: Item { shard: 0, name: "basic" }, started: 20_000, length: 90 }
+  expect parsed.pricings
+    == [Pricing { name: "ann", call, via: 0 }, Pricing { name: "ann", call, via: 1 }]
+}
+
+test "a mistake has its line number" {
+  expect parse(shards + "\nhello") fails BadLine { number: 4, .. }
+}
+
+fn complaint(lines: Str) -> Text {
+  _ = parse(shards + lines) catch bad { return bad.message }
+  "accepted"
+}
+
+test complaint {
+  "shard c"                                    => "expected shard NAME holds plans|prices NAME..."
+  "shard a holds plans x"                      => "there's already a shard 'a'"
+  "shard c holds plans local"                  => "there's already a plan or a price 'local'"
+  "shard c! holds plans"                       => "'c!' isn't a name: use ASCII letters, digits, - and _"
+  "clock c"                                    => "no shard 'c' comes before this line"
+  "clock a doubt"                              => "doubt needs a value"
+  "clock a doubt -1ms"                         => "'-1ms' can't be negative"
+  "clock a offset 366d"                        => "'366d' is more than 365 days"
+  "clock a drift 1 drift 2"                    => "drift is given twice"
+  "clock a speed 1"                            => "expected doubt or offset or drift, not 'speed'"
+  "network loss 100"                           => "loss must be a whole number from 0 to 99"
+  "at soon crash a for 1s"                     => "'soon' isn't a time, such as 250ms or 1.5s"
+  "at 1s crash a"                              => "expected at TIME crash SHARD for TIME"
+  "at 1s change x via a:"                      => "expected a plan or a price to change"
+  "at 1s change x via a: gold rate 1"          => "no shard holds 'gold'"
+  "at 1s change x via a: basic price basic"    => "no shard holds a price 'basic'"
+  "at 1s change x via a: basic step 1"         => "price is missing"
+  "at 1s change x via a: local rate 1; local rate 2" => "'local' is changed twice"
+  "at 1s call x via a: plan basic"             => "seconds is missing"
+  "at 1s call x via a: plan basic seconds 1 started 2s" => "'x' can't be priced before it starts"
+  "at 1s reprice x via a"                      => "no call 'x' comes before this line"
+  "at 1s jump a by 200d\nat 1s jump a by 200d" => "the jumps add up to more than 365 days"
+}
+
+test "a rate is never rounded or negative" {
+  expect complaint("at 1s change x via a: local rate {each("-1", "0.0001", "1000001", "x")}")
+    .starts_with("rate must be from 0 to 1000000")
+}
