@@ -9,13 +9,15 @@ import ./shard { Shard }
 import ./tariff { NodeId }
 import ./timing { Reading }
 
-// All but `held_queries` is saved before a step's actions are carried out, and survives a crash.
+// All but the waiting queries is saved before a step's actions are carried out, and survives a
+// crash.
 pub type Node {
   pub readonly shard: Shard = Shard(),
   pub readonly rounds: Map<ChangeId, Round> = Map(),
   open_rounds: Set<ChangeId> = Set(),
   pub readonly pricer: Pricer = Pricer(),
   held_queries: Map<ChangeId, Set<(NodeId, Query)>> = Map(),
+  early_queries: Set<(NodeId, Query)> = Set(),  // Each has one timer, however often it's asked.
 }
 
 // What makes a node act, other than a message. A crash loses the node's timers.
@@ -31,7 +33,10 @@ pub fn Node.handle(edit self, prompt: Prompt, now: Reading) -> List<Action> {
     :timer(:commit_wait(id)) => @step_round(id, :commit_wait_over, now)
     :timer(:confirmations_due(id, pause)) => @step_round(id, :confirmations_due(pause), now)
     :timer(:answer_due(query, pause)) => @pricer.ask_again(query, pause)
-    :timer(:early_query(from, query)) => @serve(from, query, now)
+    :timer(:early_query(from, query)) => {
+      _ = @early_queries.swap_remove((from, query))
+      @serve(from, query, now)
+    }
     :restart => @restart(now)
   }
 }
@@ -82,15 +87,18 @@ fn Node.serve(edit self, from: NodeId, query: Query, now: Reading) -> List<Actio
       @held_queries.get_or_insert(id, Set()).add((from, query))
       [:tell(:held(query.pricing, :undecided(id)))]
     }
-    :too_early => [
-      :tell(:held(query.pricing, :too_early)),
-      :set_timer(query.timestamp - now.latest, :early_query(from, query)),
-    ]
+    :too_early if @early_queries.has((from, query)) => []
+    :too_early => {
+      @early_queries.add((from, query))
+      delay = query.timestamp - now.latest
+      [:tell(:held(query.pricing, :too_early)), :set_timer(delay, :early_query(from, query))]
+    }
   }
 }
 
 fn Node.restart(edit self, now: Reading) -> List<Action> {
   @held_queries.clear()
+  @early_queries.clear()
   var actions = @pricer.resume()
   for id in @open_rounds.keys() { actions += @step_round(id, :restart, now) }
   actions

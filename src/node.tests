@@ -43,6 +43,7 @@ test "a crash loses held queries, but not votes" {
 test "a query about the future is answered when its time may have come" {
   var node = Node()
   expect node.receive(2, :query(query), around(100)).has(:set_timer(95, :early_query(2, query)))
+  expect node.receive(2, :query(query), around(150)) == []
   expect node.handle(:timer(:early_query(2, query)), around(195))
     == [:send(2, :answer(query, none))]
 }

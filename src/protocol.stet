@@ -41,7 +41,7 @@ pub type Notice =
 pub type Action = send(to: NodeId, Message) | set_timer(delay: Micros, Timer) | tell(Notice)
 
 pub const first_pause = 50 * millisecond
-const longest_pause = 5 * second
+const longest_pause = 60 * second
 
 // How long to wait for a reply, after waiting for `pause` in vain.
 pub fn next_pause(pause: Micros) -> Micros { min(2 * pause, longest_pause) }
