@@ -1,0 +1,67 @@
+import ./parser
+
+// The clocks are set at 10s, so their doubt is then 4ms, and grows by 1us every 2ms. Left alone,
+// `rise` is prepared at 10.001s, stamped at 10.002s and finished just after 10.009s.
+const opening = """
+  shard plans holds plans basic
+  shard rates holds prices local
+  shard billing holds prices
+  at 0s change launch via plans: basic price local; local rate 10
+  at 10s change rise via plans: local rate 20
+  at 10.006s call ann via billing: plan basic seconds 60
+
+  """
+
+fn played(lines: Str) -> Record { Record.of_run(parser.parse(opening + lines), 1) }
+fn Record.cents(self, pricing: Int) -> Int? { (try @pricings[pricing].bill).cents() }
+
+test "a call during a commit wait is held, and gets the new price" {
+  record = played("")
+  rise = record.changes[1]
+  expect rise.timestamp() == 10_005_001 and rise.stamped_at == 10_002_000
+  expect rise.finished_at == 10_009_007
+  expect record.pricings[0].priced_at == 10_011_007 and record.cents(0) == 20
+}
+
+test "a coordinator that crashes while it waits commits when it's back, and reads wait for it" {
+  record = played("at 10.008s crash plans for 2s")
+  expect record.changes[1].timestamp() == 10_005_001
+  expect record.changes[1].finished_at == 12_008_000
+  expect record.pricings[0].priced_at == 12_010_000 and record.cents(0) == 20
+}
+
+test "a coordinator that crashes before the votes are in aborts" {
+  record = played("at 10.0015s crash plans for 2s")
+  expect record.changes[1].outcome == :aborted and record.cents(0) == 10
+}
+
+test "a participant that crashes after its vote still gets the commit" {
+  record = played("at 10.003s crash rates for 1s")
+  expect record.changes[1].applied[1] == (11_560_007, :committed(10_005_001))
+  expect record.cents(0) == 20
+}
+
+test "a change gives up on a shard that it can't reach" {
+  record = played("at 9s isolate rates for 1m")
+  expect record.changes[1].outcome == :aborted and record.changes[1].finished_at == 13_150_000
+  expect record.cents(0) == 10
+}
+
+test "a request waits for its node, through crashes that overlap" {
+  record = played("at 9s crash plans for 3s\nat 9.5s crash plans for 1s")
+  expect record.changes[1].begun_at == 12_000_000 and record.cents(0) == 10
+}
+
+test "a crash and a clock that falls back don't reprice a call" {
+  record = played("""
+    at 15s call bob via billing: plan basic seconds 60
+    at 16s crash rates for 1ms
+    at 16s jump rates by -5s
+    at 17s change cut via rates: local rate 1
+    at 40s reprice bob via plans
+    """)
+
+  expect record.changes[2].timestamp() == 15_000_001
+  expect record.cents(1) == 20 and record.cents(2) == 20
+  expect record.out_of_bounds.keys() == [1]
+}
