@@ -1,14 +1,17 @@
 import cli
 import io
 import system
+import ./journal
 import ./parser
 import ./record { Record }
 import ./report { Report }
 import ./scenario { Scenario }
+import ./simulation
 
 // Simulates billing shards that commit tariff changes by uncertain clocks.
 type Command =
-  | run(file: cli.FileOrDash, Luck)  // play a scenario, and print its timestamps, waits and calls
+  | run(file: cli.FileOrDash, Luck)    // play a scenario, and print its timestamps, waits and calls
+  | trace(file: cli.FileOrDash, Luck)  // play a scenario, and print every step
 
 data Luck {
   seed: Int = 1,  // decides which packets are late, lost or repeated
@@ -30,6 +33,11 @@ fn execute(command: Command) -> u8 {
       summary = Report(scenario, Record.of_run(scenario, luck.seed))
       Console.print(summary.text.trim_end())
       if summary.rules_held { 0 } else { rule_broken }
+    }
+    :trace(file, luck) => {
+      scenario = load(file)
+      simulation.run(scenario, luck.seed, entry => Console.print(journal.line(scenario, entry)))
+      0
     }
   }
 }

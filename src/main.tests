@@ -49,3 +49,22 @@ test "bad input exits with 2" with scenarios {
     }
   })
 }
+
+test "a trace shows a read waiting through a crash" with scenarios {
+  with_tool(() => {
+    printed = run_command("trace crash").stdout
+    var rest: Str = printed
+    for step in [
+      "abroad stamps summer with 214.181\n",
+      "abroad crashes\n",
+      "plans holds a read for bob until summer is decided\n",
+      "abroad restarts\n",
+      "abroad announces that summer is committed at 214.181\n",
+      "plans hears from home: local at 250.000 was set by summer\n",
+      "  508.000  [503.746, 512.254]    plans prices bob at 13 cents\n",
+    ] {
+      expect rest.contains(step)
+      rest = rest.cut_text(step).1 else ""
+    }
+  })
+}

@@ -76,18 +76,14 @@ fn call_row(scenario: Scenario, pricing: Pricing, priced: PricingRecord) -> List
 
 fn hold_name(scenario: Scenario, hold: Hold) -> Text {
   match hold {
-    :undecided(id) => scenario.changes[id.number].name
+    :undecided(id) => scenario.change_name(id)
     :too_early => "(clock)"
   }
 }
 
 // A version goes by the name of the change that wrote it.
 fn version_name(scenario: Scenario, item: Str, version: Version?) -> Text {
-  if version is some(found) {
-    "{item}@{scenario.changes[found.change.number].name}"
-  } else {
-    "no {item}"
-  }
+  if version is some(found) { "{item}@{scenario.change_name(found.change)}" } else { "no {item}" }
 }
 
 fn clock_lines(scenario: Scenario, record: Record) -> Text {

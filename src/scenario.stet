@@ -1,6 +1,6 @@
 // What to simulate: the shards, their clocks, the network, and what happens when.
 import ./bill { Call }
-import ./change { Change }
+import ./change { Change, ChangeId }
 import ./drift { DriftingClock }
 import ./protocol { PricingId }
 import ./tariff { NodeId }
@@ -38,3 +38,5 @@ pub data Scenario {
   pricings: List<Pricing> = [],
   events: List<(Micros, Event)> = [],
 }
+
+pub fn Scenario.change_name(self, id: ChangeId) -> Str { @changes[id.number].name }
