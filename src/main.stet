@@ -1,6 +1,7 @@
 import cli
 import io
 import system
+import ./inventor { Recipe }
 import ./journal
 import ./parser
 import ./record { Record }
@@ -12,6 +13,7 @@ import ./simulation
 type Command =
   | run(file: cli.FileOrDash, Luck)    // play a scenario, and print its timestamps, waits and calls
   | trace(file: cli.FileOrDash, Luck)  // play a scenario, and print every step
+  | invent(Recipe)                     // print a random scenario
 
 data Luck {
   seed: Int = 1,  // decides which packets are late, lost or repeated
@@ -37,6 +39,10 @@ fn execute(command: Command) -> u8 {
     :trace(file, luck) => {
       scenario = load(file)
       simulation.run(scenario, luck.seed, entry => Console.print(journal.line(scenario, entry)))
+      0
+    }
+    :invent(recipe) => {
+      inventor.invent(recipe, line => Console.print(line))
       0
     }
   }

@@ -1,0 +1,83 @@
+// Makes up a busy scenario, as text, so that an interesting one can be kept and edited.
+import cli
+import random
+import ./drift { allowed_drift }
+
+pub type ShardCount = Int where it >= 2, "must be at least 2, for plans and for prices"
+
+pub data Recipe {
+  seed: Int = 1,           // the same seed gives the same scenario
+  shards: ShardCount = 4,  // how many nodes there are
+  events: Size = 30,       // how many changes, calls and faults follow the launch
+  bad_clocks: Bool,        // let clocks jump out of their bounds
+}
+
+pub Recipe is cli.Cli
+
+// Shard n holds the plan "plan{n}" if n is even, and the price "price{n}" if it's odd.
+type Inventor { recipe: Recipe, rng: random.Rng, changes: Int = 0, calls: Int = 0 }
+
+pub fn invent<E>(recipe: Recipe, emit: fn(Str) fails E) {
+  var inventor = Inventor { recipe, rng: random.new(recipe.seed) }
+  for shard in 0..recipe.shards {
+    kind = if holds_plan(shard) { "plan" } else { "price" }
+    emit("shard s{shard} holds {kind}s {kind}{shard}")
+    emit("clock s{shard} {inventor.clock()}")
+  }
+
+  emit("network delay 1ms jitter 4ms loss 5 repeat 5")
+  everything = List.filled_by(recipe.shards, shard => inventor.write(shard))
+  emit("at 0ms change launch via s0: {everything.join("; ")}")
+
+  var time = 100
+  for _ in 0..recipe.events {
+    time += inventor.rng.below(20)
+    emit("at {time}ms {inventor.event(time)}")
+  }
+}
+
+fn holds_plan(shard: Int) -> Bool { shard % 2 == 0 }
+
+fn Inventor.clock(edit self) -> Text {
+  doubt = @rng.between(500, 8000)
+  offset = @rng.between(-doubt, doubt)
+  "doubt {doubt}us offset {offset}us drift {@rng.between(-allowed_drift, allowed_drift)}"
+}
+
+fn Inventor.event(edit self, time: Int) -> Text {
+  node = "s{@any_shard()}"
+  match @rng.below(100) {
+    0..=5 => "crash {node} for {@rng.between(1, 150)}ms"
+    6..=8 => "isolate {node} for {@rng.between(1, 150)}ms"
+    9..=16 if @recipe.bad_clocks => "jump {node} by {@rng.between(-200, 200)}ms"
+    17..=31 if @calls > 0 => "reprice call{@rng.between(1, @calls)} via {node}"
+    32..=64 => @change(node)
+    else => @call(node, time)
+  }
+}
+
+fn Inventor.change(edit self, via: Str) -> Text {
+  @changes += 1
+  (first, second) = (@any_shard(), @any_shard())
+  var writes = @write(first)
+  if second != first { writes += "; {@write(second)}" }
+  "change change{@changes} via {via}: {writes}"
+}
+
+fn Inventor.write(edit self, shard: Int) -> Text {
+  if not holds_plan(shard) {
+    return "price{shard} rate {@rng.between(1, 60)}.{@rng.below(10)}"
+  }
+
+  price = 2 * @rng.below(@recipe.shards / 2) + 1
+  "plan{shard} price price{price} free {15 * @rng.below(3)} step {[1, 6, 60][@rng.below(3)]}"
+}
+
+fn Inventor.call(edit self, via: Str, time: Int) -> Text {
+  @calls += 1
+  plan = 2 * @rng.below(@recipe.shards.ceil_div(2))
+  started = time - @rng.below(10)
+  "call call{@calls} via {via}: plan plan{plan} seconds {@rng.between(1, 600)} started {started}ms"
+}
+
+fn Inventor.any_shard(edit self) -> Int { @rng.below(@recipe.shards) }

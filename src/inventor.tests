@@ -1,0 +1,81 @@
+// Invented scenarios have many changes, calls and faults under way at once.
+import ./audit { Rule }
+import ./parser
+import ./record { Record }
+import ./scenario { Percent, Scenario }
+import ./tariff { Definition, Item }
+
+type FewShards = Int where 2 <= it <= 5
+
+fn invented(seed: Int, shards: FewShards, bad_clocks: Bool) -> Scenario {
+  var text = ""
+  invent(Recipe { seed, shards, events: 60, bad_clocks }, line => text += "{line}\n")
+  parser.parse(text)
+}
+
+fn broken_rules(scene: Scenario, run: Record) -> List<Rule> {
+  Rule.all.filter(rule => not audit.breaches(rule, scene, run).is_empty())
+}
+
+test "with good clocks every rule holds" (
+  seed: Int,
+  shards: FewShards,
+  loss: Percent,
+  repeat: Percent,
+  jitter: u16,
+) {
+  var scene = invented(seed, shards, false)
+  (scene.network.repeat, scene.network.jitter) = (repeat, jitter)
+  scene.network.loss = loss / 2  // test/limits.sh tries the worst network, which takes longer.
+  expect broken_rules(scene, Record.of_run(scene, seed)) == []
+}
+
+test "bad clocks can only break the rules about real time" (seed: Int, shards: FewShards) {
+  scene = invented(seed, shards, true)
+  expect broken_rules(scene, Record.of_run(scene, seed)).all(rule => rule is :real_order | :hidden)
+}
+
+// A slow model: the last committed write at or before the time, found by looking at every change.
+fn in_force(scene: Scenario, run: Record, item: Item, time: Int) -> Definition? {
+  var latest = 0, found: Definition? = none
+  for number, named in scene.changes {
+    writes = named.change.writes.get(item.shard) else continue
+    timestamp = run.changes[number].timestamp() else continue
+    if writes.get(item.name) is some(definition) and latest <= timestamp <= time {
+      (latest, found) = (timestamp, definition)
+    }
+  }
+
+  found
+}
+
+fn model_cents(scene: Scenario, run: Record, pricing: Int) -> Int? {
+  call = scene.pricings[pricing].call
+  some(:plan(plan)) = in_force(scene, run, call.plan, call.started) else return none
+  some(:price(rate)) = in_force(scene, run, plan.price, call.started) else return none
+  var billed = 0
+  while plan.free + billed < call.length { billed += plan.step }
+  billed.mul_div(rate.units, 60_000, :half_up)
+}
+
+test "every call costs what a plain model says" (seed: Int, shards: FewShards, bad_clocks: Bool) {
+  scene = invented(seed, shards, bad_clocks)
+  run = Record.of_run(scene, seed)
+  for id, pricing in run.pricings {
+    expect pricing.bill is some(bill) and bill.cents() == model_cents(scene, run, id)
+  }
+}
+
+test "invented runs reach commits, aborts, held reads and wrong orders" {
+  var commits = 0, aborts = 0, held = 0, misordered = 0
+  for seed in 0..20 {
+    scene = invented(seed, 4, true)
+    run = Record.of_run(scene, seed)
+    commits += run.changes.count(change => change.timestamp() is not none)
+    aborts += run.changes.count(change => change.outcome == :aborted)
+    held += run.pricings.count(pricing => pricing.holds.any(hold => hold is :undecided(_)))
+    misordered += audit.breaches(:real_order, scene, run).size
+  }
+
+  expect commits > 5 * aborts and aborts > 0 and held > 0 and misordered > 0
+}
