@@ -1,5 +1,8 @@
 // The nodes, the messages between them and the true time. The caller decides what each clock says,
 // which packets arrive, how often and in what order, and when a node restarts.
+part guarantees
+
+import ./change { ChangeId }
 import ./node { Node, Prompt }
 import ./protocol { Action, Message, Notice, Timer }
 import ./tariff { NodeId }
@@ -21,6 +24,27 @@ pub type Cluster {
   next_packet: PacketId = 0,
   pub readonly now: Micros = 0,           // The true time, which no node can see.
   pub readonly clocks_held: Bool = true,  // Every reading so far contained the true time.
+}
+  // Whatever a packet says, or a node has come to believe, its sender still stands by.
+  claim every _, packet in @in_flight { @is_true(packet.from, packet.message) }
+  claim every node in @nodes {
+    every sender: NodeId {
+      every message: Message {
+        if node.believes(sender, message) { @is_true(sender, message) }
+      }
+    }
+  }
+
+pub spec fn Cluster.is_true(self, sender: NodeId, message: Message) -> Bool {
+  sender < @nodes.size and @nodes[sender].stands_by(message)
+}
+
+// Whether the change's coordinator has finished it, with this timestamp.
+pub spec fn Cluster.has_committed(self, id: ChangeId, timestamp: Micros) -> Bool {
+  id.coordinator < @nodes.size
+    and @nodes[id.coordinator].rounds.get(id) is some(round)
+    and round.stage is :decided(:committed(chosen))
+    and chosen == timestamp
 }
 
 pub fn Cluster.new(node_count: Size) -> Cluster {
@@ -55,6 +79,8 @@ pub fn Cluster.deliver(edit self, id: PacketId, reading: Reading) -> Effects {
 pub fn Cluster.discard(edit self, id: PacketId) { _ = @in_flight.swap_remove(id) }
 
 fn Cluster.carry_out(edit self, from: NodeId, actions: [Action]) -> Effects {
+  proved require from < @nodes.size and every action in actions { @nodes[from].may_do(action) }
+
   var effects = Effects {}
   for action in actions {
     match action {

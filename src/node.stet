@@ -7,7 +7,7 @@ import ./protocol { Action, Message, PricingId, Query, Timer }
 import ./round { Cue, Round }
 import ./shard { Shard }
 import ./tariff { NodeId }
-import ./timing { Reading }
+import ./timing { Micros, Reading }
 
 // All but the waiting queries is saved before a step's actions are carried out, and survives a
 // crash.
@@ -19,13 +19,56 @@ pub type Node {
   held_queries: Map<ChangeId, Set<(NodeId, Query)>> = Map(),
   early_queries: Set<(NodeId, Query)> = Set(),  // Each has one timer, however often it's asked.
 }
+  claim every id, round in @rounds { round.change.id == id }
+  claim every method { @keeps_word_of(old self) }
 
 // What makes a node act, other than a message. A crash loses the node's timers.
 pub type Prompt = begin(Change) | price(PricingId, Call) | timer(Timer) | restart
 
 pub fn Node.new() -> Node { Node {} }
 
+// Whether the node's saved state bears out a message from it.
+pub spec fn Node.stands_by(self, message: Message) -> Bool {
+  match message {
+    :vote(id, proposal) => @shard.proposals.get(id) == proposal
+    :decision(id, outcome) => @rounds.get(id) is some(round) and round.stage == :decided(outcome)
+    :answer(query, version) => @shard.is_final(query.item.name, query.timestamp, version)
+    :prepare(_, _) | :confirmation(_) | :query(_) => true
+  }
+}
+
+// A node never takes back a vote, a decision or an answer.
+pub spec fn Node.keeps_word_of(self, earlier: Node) -> Bool {
+  every message: Message {
+    if earlier.stands_by(message) { @stands_by(message) }
+  }
+}
+
+// Whether the node's saved state relies on this message from that sender.
+pub spec fn Node.believes(self, sender: NodeId, message: Message) -> Bool {
+  match message {
+    :vote(id, proposal) => @rounds.get(id) is some(round) and round.votes.get(sender) == proposal
+    :decision(id, outcome) => sender == id.coordinator and @shard.outcomes.get(id) == outcome
+    :answer(_, _) | :prepare(_, _) | :confirmation(_) | :query(_) => false
+  }
+}
+
+pub spec fn Node.may_do(self, action: Action) -> Bool {
+  match action {
+    :send(_, message) => @stands_by(message)
+    :tell(:finished(id, outcome)) => @stands_by(:decision(id, outcome))
+    else => true
+  }
+}
+
 pub fn Node.handle(edit self, prompt: Prompt, now: Reading) -> List<Action> {
+  claim every action in result { @may_do(action) }
+  claim every sender: NodeId {
+    every heard: Message {
+      if @believes(sender, heard) { (old self).believes(sender, heard) }
+    }
+  }
+
   match prompt {
     :begin(change) => @begin(change, now)
     :price(pricing, call) => @pricer.start(pricing, call)
@@ -42,6 +85,16 @@ pub fn Node.handle(edit self, prompt: Prompt, now: Reading) -> List<Action> {
 }
 
 pub fn Node.receive(edit self, from: NodeId, message: Message, now: Reading) -> List<Action> {
+  require (message.author() else from) == from
+  claim every action in result { @may_do(action) }
+  claim every sender: NodeId {
+    every heard: Message {
+      if @believes(sender, heard) {
+        (old self).believes(sender, heard) or (sender == from and heard == message)
+      }
+    }
+  }
+
   match message {
     :prepare(id, writes) => [:send(from, :vote(id, @shard.prepare(id, writes, now)))]
     :vote(id, proposal) => @step_round(id, :vote(from, proposal), now)

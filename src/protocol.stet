@@ -19,6 +19,15 @@ pub type Message =
   | query(Query)
   | answer(Query, Version?)
 
+// Returns the only node that may send this message, if there's just one.
+pub fn Message.author(self) -> NodeId? {
+  match self {
+    :prepare(id, _) | :decision(id, _) => id.coordinator
+    :answer(query, _) => query.item.shard
+    :vote(_, _) | :confirmation(_) | :query(_) => none
+  }
+}
+
 // A timer that repeats a request carries its own length, so that the next one can be longer.
 pub type Timer =
   | votes_due(ChangeId, pause: Micros)

@@ -38,6 +38,16 @@ pub spec fn Round.allows(self, timestamp: Micros) -> Bool {
   }
 }
 
+// A round announces only the outcome that it has reached, and speaks for no shard or pricer.
+pub spec fn Round.may_do(self, action: Action) -> Bool {
+  match action {
+    :send(_, :decision(id, outcome)) | :tell(:finished(id, outcome)) =>
+      id == @change.id and @stage == :decided(outcome)
+    :send(_, :prepare(_, _)) | :tell(:stamped(_, _)) | :set_timer(_, _) => true
+    else => false
+  }
+}
+
 pub fn Stage.timestamp(self) -> Micros? {
   match self {
     :waiting(timestamp) | :decided(:committed(timestamp)) => timestamp
@@ -66,6 +76,12 @@ pub fn Round.step(edit self, cue: Cue, now: Reading) -> List<Action> {
       and now.earliest + delay == timestamp + 1
   }
 
+  claim every action in result { @may_do(action) }
+  claim identical(@change, old @change) and @begun == old @begun
+  claim every voter, proposal in @votes {
+    (old @votes).get(voter) == proposal or cue == :vote(voter, proposal)
+  }
+
   match (@stage, cue) {
     (:voting, :vote(from, proposal)) => @count_vote(from, proposal, now)
     (:voting, :votes_due(pause)) if pause < last_pause_for_votes =>
@@ -84,6 +100,8 @@ pub fn Round.step(edit self, cue: Cue, now: Reading) -> List<Action> {
 }
 
 fn Round.ask_for_votes(self, pause: Micros) -> List<Action> {
+  claim every action in result { @may_do(action) }
+
   var actions = List<Action>()
   for shard, writes in @change.writes {
     if not @votes.has(shard) { actions.push(:send(shard, :prepare(@change.id, writes))) }
@@ -124,6 +142,10 @@ fn Round.decide(edit self, outcome: Outcome) -> List<Action> {
 }
 
 fn Round.announce(self, outcome: Outcome, pause: Micros) -> List<Action> {
+  claim if @stage == :decided(outcome) {
+    every action in result { @may_do(action) }
+  }
+
   if @is_over() { return [] }
   var actions = List<Action>()
   for shard in @unconfirmed { actions.push(:send(shard, :decision(@change.id, outcome))) }

@@ -1,0 +1,43 @@
+// The rules in NOTES.md, for every state that a cluster can reach.
+part of cluster
+
+// No two shards disagree about whether a change was committed, or at what timestamp.
+pub proof fn shards_agree(cluster: Cluster, id: ChangeId, one: NodeId, other: NodeId) {
+  require one < cluster.nodes.size and other < cluster.nodes.size
+
+  claim if cluster.nodes[one].shard.outcomes.get(id) is some(here)
+      and cluster.nodes[other].shard.outcomes.get(id) is some(there) {
+    here == there
+  }
+
+  heard_from_coordinator(cluster, id, one)
+  heard_from_coordinator(cluster, id, other)
+}
+
+proof fn heard_from_coordinator(cluster: Cluster, id: ChangeId, node: NodeId) {
+  require node < cluster.nodes.size
+
+  claim if cluster.nodes[node].shard.outcomes.get(id) is some(outcome) {
+    cluster.is_true(id.coordinator, :decision(id, outcome))
+  }
+
+  if cluster.nodes[node].shard.outcomes.get(id) is some(outcome) {
+    prove cluster.nodes[node].believes(id.coordinator, :decision(id, outcome))
+  }
+}
+
+// Every participant of a committed change voted for it, and proposed no more than its timestamp.
+pub proof fn no_proposal_is_higher(cluster: Cluster, id: ChangeId, timestamp: Micros) {
+  require cluster.has_committed(id, timestamp)
+
+  claim every participant, _ in cluster.nodes[id.coordinator].rounds[id].change.writes {
+    participant < cluster.nodes.size
+      and cluster.nodes[participant].shard.proposals.get(id) is some(proposal)
+      and proposal <= timestamp
+  }
+
+  spec coordinator = cluster.nodes[id.coordinator]
+  prove every voter, proposal in coordinator.rounds[id].votes {
+    coordinator.believes(voter, :vote(id, proposal))
+  }
+}
