@@ -3,6 +3,7 @@
 part guarantees
 
 import ./change { ChangeId }
+import ./history { Version }
 import ./node { Node, Prompt }
 import ./protocol { Action, Message, Notice, Timer }
 import ./tariff { NodeId }
@@ -24,7 +25,21 @@ pub type Cluster {
   next_packet: PacketId = 0,
   pub readonly now: Micros = 0,           // The true time, which no node can see.
   pub readonly clocks_held: Bool = true,  // Every reading so far contained the true time.
+  pub readonly begun_at: ProofOnly<SpecMap<ChangeId, Micros>> =
+    proof_only(SpecMap<ChangeId, Micros>()),
 }
+  // With good clocks, whatever has been committed has a timestamp in the past.
+  claim if @clocks_held {
+    every node in @nodes { node.commits_are_before(@now) }
+  }
+  // With good clocks, no change began later than its coordinator thought possible.
+  claim every index, node in @nodes {
+    every id: ChangeId {
+      if @clocks_held and node.begun(id) is some(reading) {
+        id.coordinator == index and @begun_at.get(id) is some(time) and time <= reading.latest
+      }
+    }
+  }
   // Whatever a packet says, or a node has come to believe, its sender still stands by.
   claim every _, packet in @in_flight { @is_true(packet.from, packet.message) }
   claim every node in @nodes {
@@ -60,9 +75,14 @@ pub fn Cluster.advance_to(edit self, time: Micros) {
 pub fn Cluster.prompt(edit self, node: NodeId, prompt: Prompt, reading: Reading) -> Effects {
   require node < @nodes.size
   require if prompt is :begin(change) { change.id.coordinator == node }
+  claim if prompt is :begin(change) { @begun_at.get(change.id) == @now }
 
   @clocks_held = @clocks_held and reading.contains(@now)
   actions = @nodes[node].handle(prompt, reading)
+  if prompt is :begin(change) {
+    @begun_at = proof_only(@begun_at.with_entry(change.id, @now))
+  }
+
   @carry_out(node, actions)
 }
 

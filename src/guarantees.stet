@@ -1,6 +1,33 @@
 // The rules in NOTES.md, for every state that a cluster can reach.
 part of cluster
 
+// If `first` had finished by some moment, and `second` began then or later, it has a larger
+// timestamp.
+pub proof fn order_is_real(then: Cluster, first: ChangeId, later: Cluster, second: ChangeId) {
+  require then.clocks_held and later.clocks_held
+  require later.begun_at.get(second) is some(time) and time >= then.now
+
+  claim every low: Micros {
+    every high: Micros {
+      if then.has_committed(first, low) and later.has_committed(second, high) { low < high }
+    }
+  }
+
+  prove every node in later.nodes {
+    if node.rounds.get(second) is some(round) { node.begun(second) == round.begun }
+  }
+}
+
+// A shard holds only committed versions. With good clocks, their timestamps have passed.
+pub proof fn nothing_shows_early(cluster: Cluster, node: NodeId, name: Text, version: Version) {
+  require node < cluster.nodes.size and cluster.nodes[node].shard.holds(name, version)
+
+  claim cluster.has_committed(version.change, version.timestamp)
+  claim if cluster.clocks_held { version.timestamp < cluster.now }
+
+  heard_from_coordinator(cluster, version.change, node)
+}
+
 // No two shards disagree about whether a change was committed, or at what timestamp.
 pub proof fn shards_agree(cluster: Cluster, id: ChangeId, one: NodeId, other: NodeId) {
   require one < cluster.nodes.size and other < cluster.nodes.size

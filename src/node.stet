@@ -61,12 +61,31 @@ pub spec fn Node.may_do(self, action: Action) -> Bool {
   }
 }
 
+// Whether all that the node has committed has a timestamp before this time.
+pub spec fn Node.commits_are_before(self, time: Micros) -> Bool {
+  every _, round in @rounds {
+    if round.stage is :decided(:committed(timestamp)) { timestamp < time }
+  }
+}
+
+// What the clock said when the node began this change.
+pub spec fn Node.begun(self, id: ChangeId) -> Reading? { @rounds.get(id)?.begun }
+
 pub fn Node.handle(edit self, prompt: Prompt, now: Reading) -> List<Action> {
   claim every action in result { @may_do(action) }
   claim every sender: NodeId {
     every heard: Message {
       if @believes(sender, heard) { (old self).believes(sender, heard) }
     }
+  }
+
+  claim every time: Micros {
+    if time >= now.earliest and (old self).commits_are_before(time) { @commits_are_before(time) }
+  }
+
+  claim every id: ChangeId {
+    @begun(id)
+      == if prompt is :begin(change) and change.id == id { now } else { (old self).begun(id) }
   }
 
   match prompt {
@@ -94,6 +113,12 @@ pub fn Node.receive(edit self, from: NodeId, message: Message, now: Reading) -> 
       }
     }
   }
+
+  claim every time: Micros {
+    if time >= now.earliest and (old self).commits_are_before(time) { @commits_are_before(time) }
+  }
+
+  claim every id: ChangeId { @begun(id) == (old self).begun(id) }
 
   match message {
     :prepare(id, writes) => [:send(from, :vote(id, @shard.prepare(id, writes, now)))]
