@@ -2,11 +2,12 @@
 // which packets arrive, how often and in what order, and when a node restarts.
 part guarantees
 
+import ./bill { Bill }
 import ./change { ChangeId }
 import ./history { Version }
 import ./node { Node, Prompt }
-import ./protocol { Action, Message, Notice, Timer }
-import ./tariff { NodeId }
+import ./protocol { Action, Message, Notice, Query, Timer }
+import ./tariff { Item, NodeId }
 import ./timing { Micros, Reading }
 
 pub type PacketId = Int
@@ -49,6 +50,8 @@ pub type Cluster {
       }
     }
   }
+  // No step, on any node, alters what a read has answered.
+  claim every method { @keeps_answers_of(old self) }
 
 pub spec fn Cluster.is_true(self, sender: NodeId, message: Message) -> Bool {
   sender < @nodes.size and @nodes[sender].stands_by(message)
@@ -60,6 +63,35 @@ pub spec fn Cluster.has_committed(self, id: ChangeId, timestamp: Micros) -> Bool
     and @nodes[id.coordinator].rounds.get(id) is some(round)
     and round.stage is :decided(:committed(chosen))
     and chosen == timestamp
+}
+
+// Whether this version applies to the item at this timestamp, and no change can still alter that.
+pub spec fn Cluster.is_final(self, item: Item, timestamp: Micros, version: Version?) -> Bool {
+  item.shard < @nodes.size and @nodes[item.shard].shard.is_final(item.name, timestamp, version)
+}
+
+pub spec fn Cluster.keeps_answers_of(self, earlier: Cluster) -> Bool {
+  @nodes.size == earlier.nodes.size
+    and every index, node in @nodes { node.shard.keeps_answers_of(earlier.nodes[index].shard) }
+}
+
+// Whether the bill has the final versions, at the call's start, of its plan and that plan's price.
+pub spec fn Cluster.confirms(self, bill: Bill) -> Bool {
+  @is_final(bill.call.plan, bill.call.started, bill.plan_version)
+    and if bill.plan() is some(plan) {
+      @is_final(plan.price, bill.call.started, bill.price_version)
+    } else {
+      bill.price_version is none
+    }
+}
+
+// Whether what a node tells its users is so.
+pub spec fn Cluster.bears_out(self, node: NodeId, notice: Notice) -> Bool {
+  match notice {
+    :priced(_, bill) => @confirms(bill)
+    :finished(id, outcome) => @is_true(node, :decision(id, outcome))
+    :stamped(_, _) | :applied(_, _) | :held(_, _) => true
+  }
 }
 
 pub fn Cluster.new(node_count: Size) -> Cluster {
@@ -75,6 +107,7 @@ pub fn Cluster.advance_to(edit self, time: Micros) {
 pub fn Cluster.prompt(edit self, node: NodeId, prompt: Prompt, reading: Reading) -> Effects {
   require node < @nodes.size
   require if prompt is :begin(change) { change.id.coordinator == node }
+  claim every notice in result.notices { @bears_out(node, notice) }
   claim if prompt is :begin(change) { @begun_at.get(change.id) == @now }
 
   @clocks_held = @clocks_held and reading.contains(@now)
@@ -89,10 +122,21 @@ pub fn Cluster.prompt(edit self, node: NodeId, prompt: Prompt, reading: Reading)
 // The packet stays in flight, and may arrive again, until it's discarded.
 pub fn Cluster.deliver(edit self, id: PacketId, reading: Reading) -> Effects {
   require @in_flight.has(id)
+  claim every notice in result.notices { @bears_out((old @in_flight)[id].to, notice) }
 
   Packet { from, to, message } = @in_flight[id]
   @clocks_held = @clocks_held and reading.contains(@now)
+  spec before = self
   actions = @nodes[to].receive(from, message, reading)
+  prove @keeps_answers_of(before)
+  prove every action in actions {
+    if action is :tell(:priced(_, bill)) { before.confirms(bill) }
+  } by {
+    if action is :tell(:priced(_, made)) and message is :answer(query, version) {
+      conclusion_is_final(before, to, query, version, made)
+    }
+  }
+
   @carry_out(to, actions)
 }
 
@@ -100,6 +144,8 @@ pub fn Cluster.discard(edit self, id: PacketId) { _ = @in_flight.swap_remove(id)
 
 fn Cluster.carry_out(edit self, from: NodeId, actions: [Action]) -> Effects {
   proved require from < @nodes.size and every action in actions { @nodes[from].may_do(action) }
+  claim identical(@nodes, old @nodes)
+  claim every notice in result.notices { actions.has(:tell(notice)) }
 
   var effects = Effects {}
   for action in actions {

@@ -28,6 +28,21 @@ pub proof fn nothing_shows_early(cluster: Cluster, node: NodeId, name: Text, ver
   heard_from_coordinator(cluster, version.change, node)
 }
 
+// Two bills for one call have the same versions and the same amount, whatever happened in between.
+pub proof fn repricing_agrees(then: Cluster, first: Bill, later: Cluster, second: Bill) {
+  require later.keeps_answers_of(then)
+  require then.confirms(first) and later.confirms(second) and first.call == second.call
+
+  claim first == second and first.cents() == second.cents()
+}
+
+// Each step keeps the answers of the state before it, so any number of steps do.
+pub proof fn answers_last(first: Cluster, second: Cluster, third: Cluster) {
+  require second.keeps_answers_of(first) and third.keeps_answers_of(second)
+
+  claim third.keeps_answers_of(first)
+}
+
 // No two shards disagree about whether a change was committed, or at what timestamp.
 pub proof fn shards_agree(cluster: Cluster, id: ChangeId, one: NodeId, other: NodeId) {
   require one < cluster.nodes.size and other < cluster.nodes.size
@@ -66,5 +81,25 @@ pub proof fn no_proposal_is_higher(cluster: Cluster, id: ChangeId, timestamp: Mi
   spec coordinator = cluster.nodes[id.coordinator]
   prove every voter, proposal in coordinator.rounds[id].votes {
     coordinator.believes(voter, :vote(id, proposal))
+  }
+}
+
+proof fn conclusion_is_final(
+  cluster: Cluster,
+  node: NodeId,
+  query: Query,
+  version: Version?,
+  bill: Bill,
+) {
+  require node < cluster.nodes.size
+    and cluster.nodes[node].pricer.may_conclude(query, version, bill)
+  require cluster.is_final(query.item, query.timestamp, version)
+
+  claim cluster.confirms(bill)
+
+  if bill.plan() is not none {
+    spec about_plan = Message.answer(Query { ..query, item: bill.call.plan }, bill.plan_version)
+    prove cluster.nodes[node].believes(bill.call.plan.shard, about_plan)
+    prove cluster.is_true(bill.call.plan.shard, about_plan)
   }
 }

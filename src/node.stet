@@ -21,6 +21,7 @@ pub type Node {
 }
   claim every id, round in @rounds { round.change.id == id }
   claim every method { @keeps_word_of(old self) }
+  claim every method { @shard.keeps_answers_of(old @shard) }
 
 // What makes a node act, other than a message. A crash loses the node's timers.
 pub type Prompt = begin(Change) | price(PricingId, Call) | timer(Timer) | restart
@@ -49,7 +50,8 @@ pub spec fn Node.believes(self, sender: NodeId, message: Message) -> Bool {
   match message {
     :vote(id, proposal) => @rounds.get(id) is some(round) and round.votes.get(sender) == proposal
     :decision(id, outcome) => sender == id.coordinator and @shard.outcomes.get(id) == outcome
-    :answer(_, _) | :prepare(_, _) | :confirmation(_) | :query(_) => false
+    :answer(query, version) => sender == query.item.shard and @pricer.believes(query, version)
+    :prepare(_, _) | :confirmation(_) | :query(_) => false
   }
 }
 
@@ -88,6 +90,8 @@ pub fn Node.handle(edit self, prompt: Prompt, now: Reading) -> List<Action> {
       == if prompt is :begin(change) and change.id == id { now } else { (old self).begun(id) }
   }
 
+  claim every action in result { action is not :tell(:priced(_, _)) }
+
   match prompt {
     :begin(change) => @begin(change, now)
     :price(pricing, call) => @pricer.start(pricing, call)
@@ -119,6 +123,12 @@ pub fn Node.receive(edit self, from: NodeId, message: Message, now: Reading) -> 
   }
 
   claim every id: ChangeId { @begun(id) == (old self).begun(id) }
+
+  claim every action in result {
+    if action is :tell(:priced(_, bill)) {
+      message is :answer(query, version) and (old @pricer).may_conclude(query, version, bill)
+    }
+  }
 
   match message {
     :prepare(id, writes) => [:send(from, :vote(id, @shard.prepare(id, writes, now)))]

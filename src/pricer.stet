@@ -9,6 +9,27 @@ pub type Pricer { pub readonly drafts: Map<PricingId, Bill> = Map() }
 
 pub fn Pricer.new() -> Pricer { Pricer {} }
 
+// Whether an unfinished bill relies on this answer about its plan.
+pub spec fn Pricer.believes(self, query: Query, version: Version?) -> Bool {
+  @drafts.get(query.pricing) is some(draft)
+    and query.item == draft.call.plan
+    and query.timestamp == draft.call.started
+    and version is not none
+    and draft.plan_version == version
+}
+
+// Whether the bill is made of just this answer, and of what the pricer believed before it.
+pub spec fn Pricer.may_conclude(self, query: Query, version: Version?, bill: Bill) -> Bool {
+  query.timestamp == bill.call.started
+    and if bill.plan() is some(plan) {
+      query.item == plan.price
+        and bill.price_version == version
+        and @believes(Query { ..query, item: bill.call.plan }, bill.plan_version)
+    } else {
+      query.item == bill.call.plan and bill.plan_version == version and bill.price_version is none
+    }
+}
+
 pub fn Pricer.start(edit self, pricing: PricingId, call: Call) -> List<Action> {
   draft = Bill { call }
   @drafts[pricing] = draft
