@@ -128,7 +128,8 @@ pub fn Cluster.deliver(edit self, id: PacketId, reading: Reading) -> Effects {
   @clocks_held = @clocks_held and reading.contains(@now)
   spec before = self
   actions = @nodes[to].receive(from, message, reading)
-  prove @keeps_answers_of(before)
+
+  // A new bill rests on answers that were already final before this step.
   prove every action in actions {
     if action is :tell(:priced(_, bill)) { before.confirms(bill) }
   } by {

@@ -12,10 +12,6 @@ pub proof fn order_is_real(then: Cluster, first: ChangeId, later: Cluster, secon
       if then.has_committed(first, low) and later.has_committed(second, high) { low < high }
     }
   }
-
-  prove every node in later.nodes {
-    if node.rounds.get(second) is some(round) { node.begun(second) == round.begun }
-  }
 }
 
 // A shard holds only committed versions. With good clocks, their timestamps have passed.
@@ -52,6 +48,7 @@ pub proof fn shards_agree(cluster: Cluster, id: ChangeId, one: NodeId, other: No
     here == there
   }
 
+  // Both heard it from one coordinator, which never takes back a decision.
   heard_from_coordinator(cluster, id, one)
   heard_from_coordinator(cluster, id, other)
 }
@@ -61,10 +58,6 @@ proof fn heard_from_coordinator(cluster: Cluster, id: ChangeId, node: NodeId) {
 
   claim if cluster.nodes[node].shard.outcomes.get(id) is some(outcome) {
     cluster.is_true(id.coordinator, :decision(id, outcome))
-  }
-
-  if cluster.nodes[node].shard.outcomes.get(id) is some(outcome) {
-    prove cluster.nodes[node].believes(id.coordinator, :decision(id, outcome))
   }
 }
 

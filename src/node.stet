@@ -74,6 +74,7 @@ pub spec fn Node.commits_are_before(self, time: Micros) -> Bool {
 pub spec fn Node.begun(self, id: ChangeId) -> Reading? { @rounds.get(id)?.begun }
 
 pub fn Node.handle(edit self, prompt: Prompt, now: Reading) -> List<Action> {
+  // It says only what it stands by, and comes to believe nothing new.
   claim every action in result { @may_do(action) }
   claim every sender: NodeId {
     every heard: Message {
@@ -81,6 +82,7 @@ pub fn Node.handle(edit self, prompt: Prompt, now: Reading) -> List<Action> {
     }
   }
 
+  // It commits only at timestamps that have surely passed.
   claim every time: Micros {
     if time >= now.earliest and (old self).commits_are_before(time) { @commits_are_before(time) }
   }
@@ -90,6 +92,7 @@ pub fn Node.handle(edit self, prompt: Prompt, now: Reading) -> List<Action> {
       == if prompt is :begin(change) and change.id == id { now } else { (old self).begun(id) }
   }
 
+  // Only an answer can finish a bill.
   claim every action in result { action is not :tell(:priced(_, _)) }
 
   match prompt {
@@ -109,6 +112,8 @@ pub fn Node.handle(edit self, prompt: Prompt, now: Reading) -> List<Action> {
 
 pub fn Node.receive(edit self, from: NodeId, message: Message, now: Reading) -> List<Action> {
   require (message.author() else from) == from
+
+  // It says only what it stands by, and comes to believe only what it was just told.
   claim every action in result { @may_do(action) }
   claim every sender: NodeId {
     every heard: Message {
@@ -118,6 +123,7 @@ pub fn Node.receive(edit self, from: NodeId, message: Message, now: Reading) -> 
     }
   }
 
+  // It commits only at timestamps that have surely passed.
   claim every time: Micros {
     if time >= now.earliest and (old self).commits_are_before(time) { @commits_are_before(time) }
   }
