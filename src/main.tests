@@ -68,3 +68,12 @@ test "a trace shows a read waiting through a crash" with scenarios {
     }
   })
 }
+
+test "an invented scenario plays the same way for one seed, and not for another" with scenarios {
+  with_tool(() => {
+    input = run_command("invent --events 10").stdout
+    played = run_command("run - --seed 5", input: input)
+    expect played.exit_code == 0 and run_command("run - --seed 5", input: input) == played
+    expect run_command("run - --seed 6", input: input).stdout != played.stdout
+  })
+}
