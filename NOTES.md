@@ -12,3 +12,15 @@
 4. A read at a given timestamp always returns the same tariff, whatever crashes and whatever the clocks say. So it waits for any undecided change that could alter its answer.
 5. Pricing a call again gives the same whole-cent amount.
 6. A change takes effect on all of its shards, at one timestamp, or on none.
+
+## Other rules
+- A change is aborted if a vote is still missing after 3.15 s, or if its coordinator crashes before the votes are in. Nothing tries it again.
+- Shards have no replicas, so a read that waits for a change waits as long as its coordinator is down. Every crash ends in a restart.
+- A crash loses a node's timers, the reads that it was holding and the packets that reach it while it's down. A change or a call that's handed to it meanwhile begins when it's back.
+- A request is repeated after 50 ms, and then at doubling pauses of up to a minute. A node's messages to itself arrive at once.
+- A coordinator reads its clock again only when its timer fires. If the clock is set during a commit wait, the wait isn't cut short.
+- A call's timestamp is its `started` time, which is its line's time by default. It can't be priced before that.
+- A call whose plan or price didn't exist yet has no amount, and shows `-`. One that's held by `(clock)` reached a shard whose clock said that it hadn't started yet.
+- Writing a plan replaces all of it. By default it has no free seconds, and a step of one second.
+- Events at the same time happen in the order of their lines. `clock` and `network` lines apply to the whole run, wherever they are.
+- So that sums fit, a time is at most 365 days, and so are all the jumps together. A count of seconds is at most a billion, a rate is at most a million cents with three places, and drift is at most 100,000 parts per million. Loss and repeats are at most 99 percent.
