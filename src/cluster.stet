@@ -50,6 +50,8 @@ pub type Cluster {
       }
     }
   }
+  // Only a reading can count against the clocks.
+  claim every method except [prompt, deliver] { @clocks_held == old @clocks_held }
   // No step, on any node, alters what a read has answered.
   claim every method { @keeps_answers_of(old self) }
 
@@ -95,6 +97,8 @@ pub spec fn Cluster.bears_out(self, node: NodeId, notice: Notice) -> Bool {
 }
 
 pub fn Cluster.new(node_count: Size) -> Cluster {
+  claim result.clocks_held
+
   Cluster { nodes: List.filled(node_count, Node()) }
 }
 
@@ -107,6 +111,7 @@ pub fn Cluster.advance_to(edit self, time: Micros) {
 pub fn Cluster.prompt(edit self, node: NodeId, prompt: Prompt, reading: Reading) -> Effects {
   require node < @nodes.size
   require if prompt is :begin(change) { change.id.coordinator == node }
+  claim @clocks_held == (old @clocks_held and reading.earliest <= @now <= reading.latest)
   claim every notice in result.notices { @bears_out(node, notice) }
   claim if prompt is :begin(change) { @begun_at.get(change.id) == @now }
 
@@ -122,6 +127,7 @@ pub fn Cluster.prompt(edit self, node: NodeId, prompt: Prompt, reading: Reading)
 // The packet stays in flight, and may arrive again, until it's discarded.
 pub fn Cluster.deliver(edit self, id: PacketId, reading: Reading) -> Effects {
   require @in_flight.has(id)
+  claim @clocks_held == (old @clocks_held and reading.earliest <= @now <= reading.latest)
   claim every notice in result.notices { @bears_out((old @in_flight)[id].to, notice) }
 
   Packet { from, to, message } = @in_flight[id]

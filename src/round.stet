@@ -76,6 +76,12 @@ pub fn Round.step(edit self, cue: Cue, now: Reading) -> List<Action> {
       and now.earliest + delay == timestamp + 1
   }
 
+  claim every action in result {
+    if action is :set_timer(delay, :commit_wait(_)) {
+      @stage is :waiting(timestamp) and now.earliest + delay == timestamp + 1
+    }
+  }
+
   claim every action in result { @may_do(action) }
   claim identical(@change, old @change) and @begun == old @begun
   claim every voter, proposal in @votes {
