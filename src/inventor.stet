@@ -14,19 +14,27 @@ pub data Recipe {
 
 pub Recipe is cli.Cli
 
-// Shard n holds the plan "plan{n}" if n is even, and the price "price{n}" if it's odd.
+// An even shard holds plans and an odd one prices, with one for each letter, as in "plan0a".
+const letters: List<Text> = ["a", "b"]
+
+const most_writes = 4
+
 type Inventor { recipe: Recipe, rng: random.Rng, changes: Int = 0, calls: Int = 0 }
 
 pub fn invent<E>(recipe: Recipe, emit: fn(Str) fails E) {
   var inventor = Inventor { recipe, rng: random.new(recipe.seed) }
   for shard in 0..recipe.shards {
-    kind = if holds_plan(shard) { "plan" } else { "price" }
-    emit("shard s{shard} holds {kind}s {kind}{shard}")
+    names = letters.map(letter => item_name(shard, letter))
+    emit("shard s{shard} holds {kind(shard)}s {names.join(" ")}")
     emit("clock s{shard} {inventor.clock()}")
   }
 
   emit("network delay 1ms jitter 4ms loss 5 repeat 5")
-  everything = List.filled_by(recipe.shards, shard => inventor.write(shard))
+  var everything = List<Text>()
+  for shard in 0..recipe.shards {
+    for letter in letters { everything.push(inventor.write(shard, letter)) }
+  }
+
   emit("at 0ms change launch via s0: {everything.join("; ")}")
 
   var time = 100
@@ -37,6 +45,12 @@ pub fn invent<E>(recipe: Recipe, emit: fn(Str) fails E) {
 }
 
 fn holds_plan(shard: Int) -> Bool { shard % 2 == 0 }
+
+fn kind(shard: Int) -> Str {
+  if holds_plan(shard) { "plan" } else { "price" }
+}
+
+fn item_name(shard: Int, letter: Str) -> Text { "{kind(shard)}{shard}{letter}" }
 
 fn Inventor.clock(edit self) -> Text {
   doubt = @rng.between(500, 8000)
@@ -58,26 +72,26 @@ fn Inventor.event(edit self, time: Int) -> Text {
 
 fn Inventor.change(edit self, via: Str) -> Text {
   @changes += 1
-  (first, second) = (@any_shard(), @any_shard())
-  var writes = @write(first)
-  if second != first { writes += "; {@write(second)}" }
-  "change change{@changes} via {via}: {writes}"
+  var items = Set<(Int, Text)>()
+  for _ in 0..@rng.between(1, most_writes) { items.add((@any_shard(), @any_letter())) }
+  writes = items.map(((shard, letter)) => @write(shard, letter))
+  "change change{@changes} via {via}: {writes.join("; ")}"
 }
 
-fn Inventor.write(edit self, shard: Int) -> Text {
-  if not holds_plan(shard) {
-    return "price{shard} rate {@rng.between(1, 60)}.{@rng.below(10)}"
-  }
+fn Inventor.write(edit self, shard: Int, letter: Str) -> Text {
+  name = item_name(shard, letter)
+  if not holds_plan(shard) { return "{name} rate {@rng.between(1, 60)}.{@rng.below(10)}" }
 
-  price = 2 * @rng.below(@recipe.shards / 2) + 1
-  "plan{shard} price price{price} free {15 * @rng.below(3)} step {[1, 6, 60][@rng.below(3)]}"
+  price = item_name(2 * @rng.below(@recipe.shards / 2) + 1, @any_letter())
+  "{name} price {price} free {15 * @rng.below(3)} step {[1, 6, 60][@rng.below(3)]}"
 }
 
 fn Inventor.call(edit self, via: Str, time: Int) -> Text {
   @calls += 1
-  plan = 2 * @rng.below(@recipe.shards.ceil_div(2))
+  plan = item_name(2 * @rng.below(@recipe.shards.ceil_div(2)), @any_letter())
   started = time - @rng.below(10)
-  "call call{@calls} via {via}: plan plan{plan} seconds {@rng.between(1, 600)} started {started}ms"
+  "call call{@calls} via {via}: plan {plan} seconds {@rng.between(1, 600)} started {started}ms"
 }
 
 fn Inventor.any_shard(edit self) -> Int { @rng.below(@recipe.shards) }
+fn Inventor.any_letter(edit self) -> Text { letters[@rng.below(letters.size)] }

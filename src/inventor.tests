@@ -1,9 +1,11 @@
 // Invented scenarios have many changes, calls and faults under way at once.
 import ./audit { Rule }
+import ./bill { Call }
 import ./parser
 import ./record { Record }
-import ./scenario { Percent, Scenario }
+import ./scenario { Percent, Pricing, Scenario }
 import ./tariff { Definition, Item }
+import ./timing
 
 type FewShards = Int where 2 <= it <= 5
 
@@ -64,6 +66,45 @@ test "every call costs what a plain model says" (seed: Int, shards: FewShards, b
   for id, pricing in run.pricings {
     expect pricing.bill is some(bill) and bill.cents() == model_cents(scene, run, id)
   }
+}
+
+// Reads an item long after all else is over. A pricer takes any item for a plan, and puts the
+// version that it finds on the bill.
+fn read_afterward(edit scene: Scenario, item: Item, timestamp: Int) {
+  scene.events.push((3600 * timing.second, :price(scene.pricings.size)))
+  call = Call { plan: item, started: timestamp, length: 0 }
+  scene.pricings.push(Pricing { name: "read{scene.pricings.size}", call, via: item.shard })
+}
+
+// The invented calls read only some of what's written, so this reads all of it.
+test "every committed write shows from its timestamp on, and no aborted one does" (
+  seed: Int,
+  shards: FewShards,
+  bad_clocks: Bool,
+) {
+  var scene = invented(seed, shards, bad_clocks)
+  for number, change in Record.of_run(scene, seed).changes {
+    timestamp = change.timestamp() else change.finished_at
+    for shard, writes in copy scene.changes[number].change.writes {
+      for name, _ in writes {
+        read_afterward(edit scene, Item { shard, name }, timestamp - 1)
+        read_afterward(edit scene, Item { shard, name }, timestamp)
+      }
+    }
+  }
+
+  run = Record.of_run(scene, seed)
+  for id, pricing in scene.pricings {
+    expect run.pricings[id].bill is some(bill)
+      and bill.plan_version?.definition
+        == in_force(scene, run, pricing.call.plan, pricing.call.started)
+  }
+}
+
+test "invented changes write to several shards, and to several items on one" {
+  changes = invented(each(0..5), 4, false).changes[1..].map(named => named.change)
+  expect changes.any(change => change.writes.size > 1)
+  expect changes.any(change => change.writes.any((_, writes) => writes.size > 1))
 }
 
 test "invented runs reach commits, aborts, held reads and wrong orders" {

@@ -1,12 +1,17 @@
 import ./change { ChangeId, Writes }
+import ./tariff { Definition }
 
 const id = ChangeId { number: 7, coordinator: 0 }
 
 fn around(time: Micros) -> Reading { Reading { earliest: time - 5, latest: time + 5 } }
 
+fn prices_on(shard: NodeId) -> Writes {
+  Map.of_pairs([("day{shard}", Definition.price(10)), ("night{shard}", Definition.price(5))])
+}
+
 fn begun_at_100() -> Round {
   var writes = Map<NodeId, Writes>()
-  for shard in 1..=2 { writes[shard] = Map() }
+  for shard in 1..=2 { writes[shard] = prices_on(shard) }
   Round(Change { id, writes }, around(100))
 }
 
@@ -23,6 +28,14 @@ fn announcement(outcome: Outcome) -> List<Action> {
     :send(1, :decision(id, outcome)),
     :send(2, :decision(id, outcome)),
     :set_timer(50_000, :confirmations_due(id, 50_000)),
+  ]
+}
+
+test "each participant is sent all of its own writes" {
+  expect begun_at_100().start() == [
+    :send(1, :prepare(id, prices_on(1))),
+    :send(2, :prepare(id, prices_on(2))),
+    :set_timer(50_000, :votes_due(id, 50_000)),
   ]
 }
 
@@ -44,7 +57,7 @@ test "a repeated vote or a stranger's doesn't stand in for a missing one" {
   var round = begun_at_100()
   for shard in [1, 1, 3] { expect round.step(:vote(shard, 110), around(101)) == [] }
   expect round.step(:votes_due(50_000), around(101))
-    == [:send(2, :prepare(id, Map())), :set_timer(100_000, :votes_due(id, 100_000))]
+    == [:send(2, :prepare(id, prices_on(2))), :set_timer(100_000, :votes_due(id, 100_000))]
 }
 
 test "a crash or a long silence aborts a change that lacks votes" {
