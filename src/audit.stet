@@ -2,7 +2,7 @@
 // shares no logic with the nodes.
 import ./bill { Bill }
 import ./history { Version }
-import ./record { Record }
+import ./record { Record, Turn }
 import ./scenario { Scenario }
 import ./tariff { Item }
 import ./timing { Micros, in_ms }
@@ -28,7 +28,7 @@ pub fn breaches(rule: Rule, scenario: Scenario, record: Record) -> List<Text> {
   }
 }
 
-data Commit { number: Size, name: Text, timestamp: Micros, begun_at: Micros, finished_at: Micros }
+data Commit { number: Size, name: Text, timestamp: Micros, begun: Turn, finished: Turn }
 
 fn commits(scenario: Scenario, record: Record) -> List<Commit> {
   var found = List<Commit>()
@@ -39,8 +39,8 @@ fn commits(scenario: Scenario, record: Record) -> List<Commit> {
       number,
       name,
       timestamp,
-      begun_at: change.begun_at,
-      finished_at: change.finished_at,
+      begun: change.begun_turn,
+      finished: change.finished_turn,
     })
   }
 
@@ -48,10 +48,10 @@ fn commits(scenario: Scenario, record: Record) -> List<Commit> {
 }
 
 fn out_of_order(all: [Commit]) -> List<Text> {
-  by_finish = all.sorted_by(commit => commit.finished_at)
+  by_finish = all.sorted_by(commit => commit.finished)
   var found = List<Text>(), finished_count = 0, highest: Commit? = none
-  for later in all.sorted_by(commit => commit.begun_at) {
-    while by_finish.get(finished_count) is some(next) and next.finished_at < later.begun_at {
+  for later in all.sorted_by(commit => commit.begun) {
+    while by_finish.get(finished_count) is some(next) and next.finished < later.begun {
       if next.timestamp >= (highest?.timestamp else next.timestamp) { highest = next }
       finished_count += 1
     }
@@ -81,8 +81,9 @@ fn below_proposals(scenario: Scenario, record: Record) -> List<Text> {
 
 fn seen_early(scenario: Scenario, record: Record) -> List<Text> {
   commits(scenario, record).filter_map(commit => {
-    var first_seen = commit.finished_at
-    for _, (time, _) in record.changes[commit.number].applied { first_seen = min(first_seen, time) }
+    change = record.changes[commit.number]
+    var first_seen = change.finished_at
+    for _, (time, _) in change.applied { first_seen = min(first_seen, time) }
     if first_seen > commit.timestamp { return none }
     "{commit.label()} was seen at {in_ms(first_seen)}"
   })

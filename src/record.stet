@@ -7,11 +7,17 @@ import ./simulation { Entry }
 import ./tariff { NodeId }
 import ./timing { Micros }
 
+// How many entries came before one in the run. Unlike the true time, it tells apart two things that
+// happened in the same microsecond.
+pub type Turn = Int
+
 pub data ChangeRecord {
   begun_at: Micros = 0,
+  begun_turn: Turn = 0,
   proposals: Map<NodeId, Micros> = Map(),
   stamped_at: Micros? = none,
   finished_at: Micros = 0,
+  finished_turn: Turn = 0,
   outcome: Outcome? = none,
   applied: Map<NodeId, (Micros, Outcome)> = Map(),
 }
@@ -36,7 +42,12 @@ pub fn Record.of_run(scenario: Scenario, seed: Int) -> Record {
     pricings: List.filled(scenario.pricings.size, PricingRecord {}),
   }
 
-  simulation.run(scenario, seed, entry => record.add(entry))
+  var turn = 0
+  simulation.run(scenario, seed, entry => {
+    record.add(turn, entry)
+    turn += 1
+  })
+
   record
 }
 
@@ -45,15 +56,19 @@ pub fn ChangeRecord.timestamp(self) -> Micros? {
   if @outcome is some(:committed(timestamp)) { timestamp } else { none }
 }
 
-fn Record.add(edit self, entry: Entry) {
+fn Record.add(edit self, turn: Turn, entry: Entry) {
   Entry { time, node, reading, what } = entry
   if not reading.contains(time) and not @out_of_bounds.has(node) { @out_of_bounds[node] = time }
   match what {
-    :begun(id) => @changes[id.number].begun_at = time
+    :begun(id) => {
+      @changes[id.number].begun_at = time
+      @changes[id.number].begun_turn = turn
+    }
     :received(from, :vote(id, proposal)) => @changes[id.number].proposals[from] = proposal
     :told(:stamped(id, _)) => @changes[id.number].stamped_at = time
     :told(:finished(id, outcome)) => {
       @changes[id.number].finished_at = time
+      @changes[id.number].finished_turn = turn
       @changes[id.number].outcome = outcome
     }
     :told(:applied(id, outcome)) => @changes[id.number].applied[node] = (time, outcome)
