@@ -1,5 +1,7 @@
 // The nodes don't break the rules, so these tests forge the record of a run that did.
+import ./change { Outcome }
 import ./parser
+import ./record { ChangeRecord }
 
 const text = """
   shard plans holds plans basic
@@ -33,6 +35,90 @@ test "each breach is caught" {
   expect broken_by((edit run) => run.pricings[2].bill = none) == [:final_reads]
   expect broken_by((edit run) => run.pricings[1].bill = run.pricings[2].bill)
     == [:final_reads, :same_amount]
+}
+
+fn timestamp_of(run: Record, change: Int) -> Micros {
+  run.changes[change].timestamp() else panic("the honest run commits every change")
+}
+
+test "a change may be announced or applied just after its timestamp, but not at it" {
+  (after, broken) = each((0, [Rule.hidden][..]), (1, []))
+  change = each(0, 1)
+  expect broken_by((edit run) => {
+    run.changes[change].finished_at = timestamp_of(run, change) + after
+  }) == broken
+
+  expect broken_by((edit run) => {
+    run.changes[0].applied[change].0 = timestamp_of(run, 0) + after
+  }) == broken
+}
+
+test "every participant's vote and outcome is looked at" {
+  shard = each(0, 1)
+  expect broken_by((edit run) => run.changes[0].proposals[shard] = timestamp_of(run, 0)) == []
+  expect broken_by((edit run) => run.changes[0].proposals[shard] = timestamp_of(run, 0) + 1)
+    == [:above_proposals]
+  expect broken_by((edit run) => _ = run.changes[0].applied.swap_remove(shard)) == [:all_or_nothing]
+  expect broken_by((edit run) => {
+    run.changes[0].applied[shard].1 = :committed(timestamp_of(run, 0) + 1)
+  }) == [:all_or_nothing]
+}
+
+test "a shard can't commit a change that was aborted or never finished" {
+  outcome: Outcome? = each(Outcome.aborted, none)
+  expect broken_by((edit run) => run.changes[1].outcome = outcome)
+    == [:all_or_nothing, :final_reads]
+}
+
+fn forged_bill(pricing: Int, forge: fn(edit Bill)) -> List<Rule> {
+  broken_by((edit run) => if edit run.pricings[pricing].bill is some(bill) { forge(edit bill) })
+}
+
+test "a bill has to be for the call that was asked for, and have both of its versions" {
+  expect forged_bill(2, (edit bill) => bill.call.started -= 1) == [:final_reads]
+  expect forged_bill(2, (edit bill) => bill.call.length += 1) == [:final_reads]
+  expect forged_bill(2, (edit bill) => bill.plan_version = none) == [:final_reads]
+  expect forged_bill(2, (edit bill) => bill.price_version = none) == [:final_reads]
+}
+
+test "a repriced call may not cost a cent more or less, or lose its amount" {
+  (pricing, seconds) = (each(0, 1), each(57, 63))
+  both: List<Rule> = [:final_reads, :same_amount]
+  expect forged_bill(pricing, (edit bill) => bill.call.length = seconds) == both
+  expect forged_bill(pricing, (edit bill) => bill.price_version = none) == both
+}
+
+// With so few values, timestamps often tie and changes often overlap.
+type Few = Int where 0 <= it <= 4
+data Span { begun: Few, length: Few, timestamp: Few, is_aborted: Bool }
+
+fn misordered(spans: [Span]) -> List<Text> {
+  var lines = "shard a holds prices local\n", changes = List<ChangeRecord>()
+  for number, span in spans {
+    lines += "at 0s change c{number} via a: local rate 1\n"
+    changes.push(ChangeRecord {
+      begun_turn: 2 * span.begun,
+      finished_turn: 2 * (span.begun + span.length) + 1,
+      outcome: if span.is_aborted { :aborted } else { :committed(span.timestamp) },
+    })
+  }
+
+  breaches(:real_order, parser.parse(lines), Record { changes, pricings: [] })
+}
+
+test "a later change can't have the timestamp of one that had finished" {
+  first = Span { begun: 0, length: 0, timestamp: 2, is_aborted: false }
+  expect misordered([first, Span { ..first, begun: 1 }])
+    == ["c1 (0.002) began after c0 (0.002) finished"]
+  expect misordered([first, Span { ..first, begun: 1, timestamp: 3 }]) == []
+  expect misordered([first, first]) == []
+}
+
+test "the audit finds the same wrong orders as comparing every pair does" (spans: List<Span>) {
+  committed = spans.filter(span => not span.is_aborted)
+  expect misordered(spans).size == committed.count(later => committed.any(earlier => {
+    earlier.begun + earlier.length < later.begun and earlier.timestamp >= later.timestamp
+  }))
 }
 
 // `first` crashes while it waits, and finishes as `a` restarts. `second` is handed to `b` while
