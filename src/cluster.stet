@@ -3,7 +3,7 @@
 part guarantees
 
 import ./bill { Bill }
-import ./change { ChangeId }
+import ./change { Change, ChangeId }
 import ./history { Version }
 import ./node { Node, Prompt }
 import ./protocol { Action, Message, Notice, Query, Timer }
@@ -42,11 +42,11 @@ pub type Cluster {
     }
   }
   // Whatever a packet says, or a node has come to believe, its sender still stands by.
-  claim every _, packet in @in_flight { @is_true(packet.from, packet.message) }
-  claim every node in @nodes {
+  claim every _, packet in @in_flight { @is_true(packet.from, packet.to, packet.message) }
+  claim every index, node in @nodes {
     every sender: NodeId {
       every message: Message {
-        if node.believes(sender, message) { @is_true(sender, message) }
+        if node.believes(sender, message) { @is_true(sender, index, message) }
       }
     }
   }
@@ -54,9 +54,27 @@ pub type Cluster {
   claim every method except [prompt, deliver] { @clocks_held == old @clocks_held }
   // No step, on any node, alters what a read has answered.
   claim every method { @keeps_answers_of(old self) }
+  // Nor does any alter what a change was begun with.
+  claim every method {
+    every id: ChangeId {
+      if (old self).change(id) is some(change) { identical(@change(id), change) }
+    }
+  }
 
-pub spec fn Cluster.is_true(self, sender: NodeId, message: Message) -> Bool {
-  sender < @nodes.size and @nodes[sender].stands_by(message)
+pub spec fn Cluster.is_true(self, sender: NodeId, to: NodeId, message: Message) -> Bool {
+  sender < @nodes.size and @nodes[sender].stands_by(to, message)
+}
+
+// The change that was begun under this id.
+pub spec fn Cluster.change(self, id: ChangeId) -> Change? {
+  (try @nodes.get(id.coordinator)).change(id)
+}
+
+// Whether a committed change wrote this version of the item. It asks only the change's coordinator.
+pub spec fn Cluster.has_written(self, item: Item, version: Version) -> Bool {
+  @has_committed(version.change, version.timestamp)
+    and @change(version.change) is some(change)
+    and change.definition_of(item) == version.definition
 }
 
 // Whether the change's coordinator has finished it, with this timestamp.
@@ -91,7 +109,7 @@ pub spec fn Cluster.confirms(self, bill: Bill) -> Bool {
 pub spec fn Cluster.bears_out(self, node: NodeId, notice: Notice) -> Bool {
   match notice {
     :priced(_, bill) => @confirms(bill)
-    :finished(id, outcome) => @is_true(node, :decision(id, outcome))
+    :finished(id, outcome) => node < @nodes.size and @nodes[node].has_decided(id, outcome)
     :stamped(_, _) | :applied(_, _) | :held(_, _) => true
   }
 }
@@ -113,7 +131,9 @@ pub fn Cluster.prompt(edit self, node: NodeId, prompt: Prompt, reading: Reading)
   require if prompt is :begin(change) { change.id.coordinator == node }
   claim @clocks_held == (old @clocks_held and reading.earliest <= @now <= reading.latest)
   claim every notice in result.notices { @bears_out(node, notice) }
-  claim if prompt is :begin(change) { @begun_at.get(change.id) == @now }
+  claim if prompt is :begin(change) {
+    @begun_at.get(change.id) == @now and identical(@change(change.id), change)
+  }
 
   @clocks_held = @clocks_held and reading.contains(@now)
   actions = @nodes[node].handle(prompt, reading)

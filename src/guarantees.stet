@@ -53,11 +53,37 @@ pub proof fn shards_agree(cluster: Cluster, id: ChangeId, one: NodeId, other: No
   heard_from_coordinator(cluster, id, other)
 }
 
+// Once a shard has heard a change's outcome, it holds all that the change wrote there if it was
+// committed, and nothing else from that change.
+pub proof fn stores_what_was_written(cluster: Cluster, item: Item, version: Version) {
+  require item.shard < cluster.nodes.size
+
+  spec shard = cluster.nodes[item.shard].shard
+  claim shard.holds(item.name, version)
+    == (cluster.has_written(item, version) and shard.outcomes.has(version.change))
+
+  heard_from_coordinator(cluster, version.change, item.shard)
+  voted_for_the_writes(cluster, version.change, item.shard)
+}
+
+proof fn voted_for_the_writes(cluster: Cluster, id: ChangeId, node: NodeId) {
+  require node < cluster.nodes.size
+
+  claim if cluster.nodes[node].shard.voted_for.get(id) is some(writes) {
+    cluster.change(id) is some(change) and identical(change.writes.get(node), writes)
+  }
+
+  if cluster.nodes[node].shard.voted_for.get(id) is some(held) {
+    prove cluster.nodes[node].believes(id.coordinator, :prepare(id, held))
+    prove cluster.is_true(id.coordinator, node, :prepare(id, held))
+  }
+}
+
 proof fn heard_from_coordinator(cluster: Cluster, id: ChangeId, node: NodeId) {
   require node < cluster.nodes.size
 
   claim if cluster.nodes[node].shard.outcomes.get(id) is some(outcome) {
-    cluster.is_true(id.coordinator, :decision(id, outcome))
+    cluster.is_true(id.coordinator, node, :decision(id, outcome))
   }
 }
 
@@ -93,6 +119,6 @@ proof fn conclusion_is_final(
   if bill.plan() is not none {
     spec about_plan = Message.answer(Query { ..query, item: bill.call.plan }, bill.plan_version)
     prove cluster.nodes[node].believes(bill.call.plan.shard, about_plan)
-    prove cluster.is_true(bill.call.plan.shard, about_plan)
+    prove cluster.is_true(bill.call.plan.shard, node, about_plan)
   }
 }

@@ -28,37 +28,48 @@ pub type Prompt = begin(Change) | price(PricingId, Call) | timer(Timer) | restar
 
 pub fn Node.new() -> Node { Node {} }
 
-// Whether the node's saved state bears out a message from it.
-pub spec fn Node.stands_by(self, message: Message) -> Bool {
+// The change that was handed to this node to coordinate.
+pub spec fn Node.change(self, id: ChangeId) -> Change? { @rounds.get(id)?.change }
+
+pub spec fn Node.has_decided(self, id: ChangeId, outcome: Outcome) -> Bool {
+  @rounds.get(id) is some(round) and round.stage == :decided(outcome)
+}
+
+// Whether the node's saved state bears out a message from it to that recipient.
+pub spec fn Node.stands_by(self, to: NodeId, message: Message) -> Bool {
   match message {
+    :prepare(id, writes) => @change(id) is some(change) and identical(change.writes.get(to), writes)
     :vote(id, proposal) => @shard.proposals.get(id) == proposal
-    :decision(id, outcome) => @rounds.get(id) is some(round) and round.stage == :decided(outcome)
+    :decision(id, outcome) => @has_decided(id, outcome)
     :answer(query, version) => @shard.is_final(query.item.name, query.timestamp, version)
-    :prepare(_, _) | :confirmation(_) | :query(_) => true
+    :confirmation(_) | :query(_) => true
   }
 }
 
-// A node never takes back a vote, a decision or an answer.
+// A node never takes back a write, a vote, a decision or an answer.
 pub spec fn Node.keeps_word_of(self, earlier: Node) -> Bool {
-  every message: Message {
-    if earlier.stands_by(message) { @stands_by(message) }
+  every to: NodeId {
+    every message: Message {
+      if earlier.stands_by(to, message) { @stands_by(to, message) }
+    }
   }
 }
 
 // Whether the node's saved state relies on this message from that sender.
 pub spec fn Node.believes(self, sender: NodeId, message: Message) -> Bool {
   match message {
+    :prepare(id, writes) => sender == id.coordinator and identical(@shard.voted_for.get(id), writes)
     :vote(id, proposal) => @rounds.get(id) is some(round) and round.votes.get(sender) == proposal
     :decision(id, outcome) => sender == id.coordinator and @shard.outcomes.get(id) == outcome
     :answer(query, version) => sender == query.item.shard and @pricer.believes(query, version)
-    :prepare(_, _) | :confirmation(_) | :query(_) => false
+    :confirmation(_) | :query(_) => false
   }
 }
 
 pub spec fn Node.may_do(self, action: Action) -> Bool {
   match action {
-    :send(_, message) => @stands_by(message)
-    :tell(:finished(id, outcome)) => @stands_by(:decision(id, outcome))
+    :send(to, message) => @stands_by(to, message)
+    :tell(:finished(id, outcome)) => @has_decided(id, outcome)
     else => true
   }
 }
@@ -92,6 +103,13 @@ pub fn Node.handle(edit self, prompt: Prompt, now: Reading) -> List<Action> {
       == if prompt is :begin(change) and change.id == id { now } else { (old self).begun(id) }
   }
 
+  claim every id: ChangeId {
+    identical(
+      @change(id),
+      if prompt is :begin(change) and change.id == id { change } else { (old self).change(id) },
+    )
+  }
+
   // Only an answer can finish a bill.
   claim every action in result { action is not :tell(:priced(_, _)) }
 
@@ -118,7 +136,7 @@ pub fn Node.receive(edit self, from: NodeId, message: Message, now: Reading) -> 
   claim every sender: NodeId {
     every heard: Message {
       if @believes(sender, heard) {
-        (old self).believes(sender, heard) or (sender == from and heard == message)
+        (old self).believes(sender, heard) or (sender == from and identical(heard, message))
       }
     }
   }
@@ -129,6 +147,7 @@ pub fn Node.receive(edit self, from: NodeId, message: Message, now: Reading) -> 
   }
 
   claim every id: ChangeId { @begun(id) == (old self).begun(id) }
+  claim every id: ChangeId { identical(@change(id), (old self).change(id)) }
 
   claim every action in result {
     if action is :tell(:priced(_, bill)) {

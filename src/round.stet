@@ -38,12 +38,15 @@ pub spec fn Round.allows(self, timestamp: Micros) -> Bool {
   }
 }
 
-// A round announces only the outcome that it has reached, and speaks for no shard or pricer.
+// A round sends each participant all of its writes, announces only the outcome that it has reached,
+// and speaks for no shard or pricer.
 pub spec fn Round.may_do(self, action: Action) -> Bool {
   match action {
     :send(_, :decision(id, outcome)) | :tell(:finished(id, outcome)) =>
       id == @change.id and @stage == :decided(outcome)
-    :send(_, :prepare(_, _)) | :tell(:stamped(_, _)) | :set_timer(_, _) => true
+    :send(to, :prepare(id, writes)) =>
+      id == @change.id and identical(@change.writes.get(to), writes)
+    :tell(:stamped(_, _)) | :set_timer(_, _) => true
     else => false
   }
 }

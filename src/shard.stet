@@ -14,17 +14,25 @@ pub type Shard {
   floor: Micros = 0,  // Every proposal from now on will be above this.
   pub readonly proposals: Map<ChangeId, Micros> = Map(),
   pub readonly outcomes: Map<ChangeId, Outcome> = Map(),
+  // The writes that each vote was for. Once a change is decided, only proofs need them.
+  pub readonly voted_for: ProofOnly<SpecMap<ChangeId, Writes>> =
+    proof_only(SpecMap<ChangeId, Writes>()),
 }
   claim every id, prepared in @undecided {
-    @proposals.get(id) == prepared.proposal and not @outcomes.has(id)
+    @proposals.get(id) == prepared.proposal
+      and not @outcomes.has(id)
+      and identical(@voted_for.get(id), prepared.writes)
   }
   claim every id, _ in @proposals { @undecided.has(id) or @outcomes.has(id) }
-  // Every version comes from a change that was committed at that timestamp.
+  claim every id: ChangeId { @voted_for.has(id) == @proposals.has(id) }
+  claim every id, outcome in @outcomes { outcome is :aborted or @proposals.has(id) }
+  // It holds exactly the writes that it voted for and that were committed, at their timestamps.
   claim every name: Text {
     every version: Version {
-      if @holds(name, version) {
-        @outcomes.get(version.change) == :committed(version.timestamp)
-      }
+      @holds(name, version)
+        == (@outcomes.get(version.change) == :committed(version.timestamp)
+          and @voted_for.get(version.change) is some(writes)
+          and writes.get(name) == version.definition)
     }
   }
   // Once a read's answer is final, nothing changes it.
@@ -66,6 +74,7 @@ pub fn Shard.prepare(edit self, id: ChangeId, writes: Writes, now: Reading) -> M
   if @proposals.get(id) is some(earlier) { return earlier }
   proposal = max(now.latest, @floor + 1)
   @proposals[id] = proposal
+  @voted_for = proof_only(@voted_for.with_entry(id, writes))
 
   // An abort can overtake the request to prepare.
   if not @outcomes.has(id) { @undecided[id] = Prepared { proposal, writes } }
@@ -129,7 +138,36 @@ fn version_at(histories: Histories, name: Str, timestamp: Micros) -> Version? {
 }
 
 fn add_versions(edit histories: Histories, change: ChangeId, timestamp: Micros, writes: Writes) {
+  claim every name: Text {
+    every version: Version {
+      has_version(histories, name, version)
+        == (has_version(old histories, name, version)
+          or (version.change == change
+            and version.timestamp == timestamp
+            and writes.get(name) == version.definition))
+    }
+  }
+
+  claim every name: Text {
+    every time: Micros {
+      if time < timestamp or not writes.has(name) {
+        version_at(histories, name, time) == version_at(old histories, name, time)
+      }
+    }
+  }
+
   for name, definition in writes {
+    invariant every item: Text {
+      every version: Version {
+        has_version(histories, item, version)
+          == (has_version(old histories, item, version)
+            or (version.change == change
+              and version.timestamp == timestamp
+              and writes.get(item) == version.definition
+              and not _rest.has(item)))
+      }
+    }
+
     histories.get_or_insert(name, History()).add(Version { timestamp, change, definition })
   }
 }
