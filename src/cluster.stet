@@ -110,7 +110,8 @@ pub spec fn Cluster.bears_out(self, node: NodeId, notice: Notice) -> Bool {
   match notice {
     :priced(_, bill) => @confirms(bill)
     :finished(id, outcome) => node < @nodes.size and @nodes[node].has_decided(id, outcome)
-    :stamped(_, _) | :applied(_, _) | :held(_, _) => true
+    :applied(id, outcome) => node < @nodes.size and @nodes[node].shard.outcomes.get(id) == outcome
+    :stamped(_, _) | :held(_, _) => true
   }
 }
 

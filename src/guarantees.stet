@@ -66,6 +66,22 @@ pub proof fn stores_what_was_written(cluster: Cluster, item: Item, version: Vers
   voted_for_the_writes(cluster, version.change, item.shard)
 }
 
+// By the time that a committed change's round is over, each of its writes is on its shard.
+pub proof fn no_write_is_lost(cluster: Cluster, item: Item, version: Version) {
+  require cluster.has_written(item, version)
+  require cluster.nodes[version.change.coordinator].rounds[version.change].is_over()
+
+  claim item.shard < cluster.nodes.size
+    and cluster.nodes[item.shard].shard.holds(item.name, version)
+
+  prove cluster.nodes[version.change.coordinator].believes(
+    item.shard,
+    :confirmation(version.change),
+  )
+
+  stores_what_was_written(cluster, item, version)
+}
+
 proof fn voted_for_the_writes(cluster: Cluster, id: ChangeId, node: NodeId) {
   require node < cluster.nodes.size
 

@@ -20,6 +20,8 @@ pub type Node {
   early_queries: Set<(NodeId, Query)> = Set(),  // Each has one timer, however often it's asked.
 }
   claim every id, round in @rounds { round.change.id == id }
+  // A restart resumes only the open rounds, so none is closed while a participant may need it.
+  claim every id, round in @rounds { round.is_over() or @open_rounds.has(id) }
   claim every method { @keeps_word_of(old self) }
   claim every method { @shard.keeps_answers_of(old @shard) }
 
@@ -42,7 +44,8 @@ pub spec fn Node.stands_by(self, to: NodeId, message: Message) -> Bool {
     :vote(id, proposal) => @shard.proposals.get(id) == proposal
     :decision(id, outcome) => @has_decided(id, outcome)
     :answer(query, version) => @shard.is_final(query.item.name, query.timestamp, version)
-    :confirmation(_) | :query(_) => true
+    :confirmation(id) => @shard.outcomes.has(id)
+    :query(_) => true
   }
 }
 
@@ -62,7 +65,8 @@ pub spec fn Node.believes(self, sender: NodeId, message: Message) -> Bool {
     :vote(id, proposal) => @rounds.get(id) is some(round) and round.votes.get(sender) == proposal
     :decision(id, outcome) => sender == id.coordinator and @shard.outcomes.get(id) == outcome
     :answer(query, version) => sender == query.item.shard and @pricer.believes(query, version)
-    :confirmation(_) | :query(_) => false
+    :confirmation(id) => @rounds.get(id) is some(round) and round.is_confirmed_by(sender)
+    :query(_) => false
   }
 }
 
@@ -70,6 +74,7 @@ pub spec fn Node.may_do(self, action: Action) -> Bool {
   match action {
     :send(to, message) => @stands_by(to, message)
     :tell(:finished(id, outcome)) => @has_decided(id, outcome)
+    :tell(:applied(id, outcome)) => @shard.outcomes.get(id) == outcome
     else => true
   }
 }

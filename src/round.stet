@@ -51,6 +51,20 @@ pub spec fn Round.may_do(self, action: Action) -> Bool {
   }
 }
 
+// Whether these actions send the outcome to all who may lack it, and set a timer to do so again.
+pub spec fn Round.repeats(self, outcome: Outcome, actions: [Action]) -> Bool {
+  every shard in @unconfirmed {
+    actions.has(:send(shard, :decision(@change.id, outcome)))
+      and actions.last() is some(:set_timer(_, :confirmations_due(id, _)))
+      and id == @change.id
+  }
+}
+
+// Whether the round takes this participant to have heard the outcome, and so no longer sends it.
+pub spec fn Round.is_confirmed_by(self, shard: NodeId) -> Bool {
+  @change.writes.has(shard) and not @unconfirmed.has(shard)
+}
+
 pub fn Stage.timestamp(self) -> Micros? {
   match self {
     :waiting(timestamp) | :decided(:committed(timestamp)) => timestamp
@@ -86,6 +100,17 @@ pub fn Round.step(edit self, cue: Cue, now: Reading) -> List<Action> {
   }
 
   claim every action in result { @may_do(action) }
+  claim every shard: NodeId {
+    if @is_confirmed_by(shard) {
+      (old self).is_confirmed_by(shard) or cue == :confirmation(shard)
+    }
+  }
+
+  // After a crash or a silence, it sends the outcome to each participant that hasn't confirmed it.
+  claim if cue is :restart | :confirmations_due(_) and @stage is :decided(outcome) {
+    @repeats(outcome, result)
+  }
+
   claim identical(@change, old @change) and @begun == old @begun
   claim every voter, proposal in @votes {
     (old @votes).get(voter) == proposal or cue == :vote(voter, proposal)
@@ -154,6 +179,8 @@ fn Round.announce(self, outcome: Outcome, pause: Micros) -> List<Action> {
   claim if @stage == :decided(outcome) {
     every action in result { @may_do(action) }
   }
+
+  claim @repeats(outcome, result)
 
   if @is_over() { return [] }
   var actions = List<Action>()
