@@ -90,6 +90,19 @@ pub spec fn Cluster.is_final(self, item: Item, timestamp: Micros, version: Versi
   item.shard < @nodes.size and @nodes[item.shard].shard.is_final(item.name, timestamp, version)
 }
 
+// Whether this is the last version that any committed change wrote to the item at or before the
+// timestamp. It's stated without the shards' state or their code, so that it can judge them.
+pub spec fn Cluster.is_in_force(self, item: Item, timestamp: Micros, answer: Version?) -> Bool {
+  (if answer is some(found) { @has_written(item, found) and found.timestamp <= timestamp })
+    and every other: Version {
+      if @has_written(item, other) and other.timestamp <= timestamp {
+        answer is some(found)
+          and (other.timestamp < found.timestamp
+            or (other.timestamp == found.timestamp and other.change.number <= found.change.number))
+      }
+    }
+}
+
 pub spec fn Cluster.keeps_answers_of(self, earlier: Cluster) -> Bool {
   @nodes.size == earlier.nodes.size
     and every index, node in @nodes { node.shard.keeps_answers_of(earlier.nodes[index].shard) }

@@ -24,6 +24,36 @@ pub proof fn nothing_shows_early(cluster: Cluster, node: NodeId, name: Text, ver
   heard_from_coordinator(cluster, version.change, node)
 }
 
+// A read sees every change to its item that commits at or before its timestamp, even one that
+// commits after it was answered, and sees nothing else.
+pub proof fn reads_miss_nothing(
+  then: Cluster,
+  later: Cluster,
+  item: Item,
+  timestamp: Micros,
+  answer: Version?,
+) {
+  require then.is_final(item, timestamp, answer) and later.keeps_answers_of(then)
+
+  claim later.is_in_force(item, timestamp, answer)
+
+  prove later.is_final(item, timestamp, answer)
+
+  if answer is some(seen) { stores_what_was_written(later, item, seen) }
+  prove every version: Version {
+    if later.has_written(item, version) and version.timestamp <= timestamp {
+      later.nodes[item.shard].shard.holds(item.name, version)
+    }
+  } by {
+    // Its shard voted for it, so the answer wouldn't be final if the shard hadn't heard the
+    // outcome.
+    no_proposal_is_higher(later, version.change, version.timestamp)
+    voted_for_the_writes(later, version.change, item.shard)
+    prove later.nodes[item.shard].shard.outcomes.has(version.change)
+    stores_what_was_written(later, item, version)
+  }
+}
+
 // Two bills for one call have the same versions and the same amount, whatever happened in between.
 pub proof fn repricing_agrees(then: Cluster, first: Bill, later: Cluster, second: Bill) {
   require later.keeps_answers_of(then)
