@@ -19,4 +19,14 @@ pub fn Bill.rate(self) -> Rate? {
 }
 
 // Returns none if the call had no tariff.
-pub fn Bill.cents(self) -> Int? { (try @plan()).cents(try @rate(), @call.length) }
+pub fn Bill.cents(self) -> Int? {
+  // It's what the whole call costs under the two versions on the bill.
+  claim if @plan_version?.definition is some(:plan(plan))
+      and @price_version?.definition is some(:price(rate)) {
+    result == plan.cents(rate, @call.length)
+  } else {
+    result is none
+  }
+
+  (try @plan()).cents(try @rate(), @call.length)
+}

@@ -2,11 +2,11 @@
 // which packets arrive, how often and in what order, and when a node restarts.
 part guarantees
 
-import ./bill { Bill }
+import ./bill { Bill, Call }
 import ./change { Change, ChangeId }
 import ./history { Version }
 import ./node { Node, Prompt }
-import ./protocol { Action, Message, Notice, Query, Timer }
+import ./protocol { Action, Message, Notice, PricingId, Query, Timer }
 import ./tariff { Item, NodeId }
 import ./timing { Micros, Reading }
 
@@ -28,6 +28,9 @@ pub type Cluster {
   pub readonly clocks_held: Bool = true,  // Every reading so far contained the true time.
   pub readonly begun_at: ProofOnly<SpecMap<ChangeId, Micros>> =
     proof_only(SpecMap<ChangeId, Micros>()),
+  // The call that each node was last asked to price under each number.
+  pub readonly asked: ProofOnly<SpecMap<(NodeId, PricingId), Call>> =
+    proof_only(SpecMap<(NodeId, PricingId), Call>()),
 }
   // With good clocks, whatever has been committed has a timestamp in the past.
   claim if @clocks_held {
@@ -49,6 +52,16 @@ pub type Cluster {
         if node.believes(sender, message) { @is_true(sender, index, message) }
       }
     }
+  }
+  // A node prices only the calls that it was asked to.
+  claim every index, node in @nodes {
+    every pricing: PricingId {
+      if node.pricer.call(pricing) is some(call) { @asked.get((index, pricing)) == call }
+    }
+  }
+  // Only a request is recorded as one.
+  claim every method except [prompt] {
+    identical(@begun_at, old @begun_at) and identical(@asked, old @asked)
   }
   // Only a reading can count against the clocks.
   claim every method except [prompt, deliver] { @clocks_held == old @clocks_held }
@@ -121,7 +134,7 @@ pub spec fn Cluster.confirms(self, bill: Bill) -> Bool {
 // Whether what a node tells its users is so.
 pub spec fn Cluster.bears_out(self, node: NodeId, notice: Notice) -> Bool {
   match notice {
-    :priced(_, bill) => @confirms(bill)
+    :priced(pricing, bill) => @asked.get((node, pricing)) == bill.call and @confirms(bill)
     :finished(id, outcome) => node < @nodes.size and @nodes[node].has_decided(id, outcome)
     :applied(id, outcome) => node < @nodes.size and @nodes[node].shard.outcomes.get(id) == outcome
     :stamped(_, _) | :held(_, _) => true
@@ -145,14 +158,30 @@ pub fn Cluster.prompt(edit self, node: NodeId, prompt: Prompt, reading: Reading)
   require if prompt is :begin(change) { change.id.coordinator == node }
   claim @clocks_held == (old @clocks_held and reading.earliest <= @now <= reading.latest)
   claim every notice in result.notices { @bears_out(node, notice) }
-  claim if prompt is :begin(change) {
-    @begun_at.get(change.id) == @now and identical(@change(change.id), change)
-  }
+  claim if prompt is :begin(change) { identical(@change(change.id), change) }
+  claim identical(
+    @begun_at,
+    if prompt is :begin(change) {
+      (old @begun_at).with_entry(change.id, @now)
+    } else {
+      old @begun_at
+    },
+  )
+  claim identical(
+    @asked,
+    if prompt is :price(pricing, call) {
+      (old @asked).with_entry((node, pricing), call)
+    } else {
+      old @asked
+    },
+  )
 
   @clocks_held = @clocks_held and reading.contains(@now)
   actions = @nodes[node].handle(prompt, reading)
   if prompt is :begin(change) {
     @begun_at = proof_only(@begun_at.with_entry(change.id, @now))
+  } else if prompt is :price(pricing, call) {
+    @asked = proof_only(@asked.with_entry((node, pricing), call))
   }
 
   @carry_out(node, actions)

@@ -54,6 +54,34 @@ pub proof fn reads_miss_nothing(
   }
 }
 
+// A bill has the plan that was in force when its call started, and that plan's price at that time.
+pub proof fn bills_by_the_tariff_in_force(then: Cluster, later: Cluster, bill: Bill) {
+  require then.confirms(bill) and later.keeps_answers_of(then)
+
+  claim later.is_in_force(bill.call.plan, bill.call.started, bill.plan_version)
+  claim if bill.plan_version?.definition is some(:plan(plan)) {
+    later.is_in_force(plan.price, bill.call.started, bill.price_version)
+  }
+
+  reads_miss_nothing(then, later, bill.call.plan, bill.call.started, bill.plan_version)
+  if bill.plan() is some(named) {
+    reads_miss_nothing(then, later, named.price, bill.call.started, bill.price_version)
+  }
+}
+
+// Nobody is billed by a change that was aborted or is still undecided, or that took effect after
+// their call started. With good clocks, no bill shows a change before its timestamp has passed.
+pub proof fn no_bill_is_premature(cluster: Cluster, bill: Bill, version: Version) {
+  require cluster.confirms(bill)
+  require bill.plan_version == version or bill.price_version == version
+
+  claim cluster.has_committed(version.change, version.timestamp)
+  claim version.timestamp <= bill.call.started
+  claim if cluster.clocks_held { version.timestamp < cluster.now }
+
+  bills_by_the_tariff_in_force(cluster, cluster, bill)
+}
+
 // Two bills for one call have the same versions and the same amount, whatever happened in between.
 pub proof fn repricing_agrees(then: Cluster, first: Bill, later: Cluster, second: Bill) {
   require later.keeps_answers_of(then)

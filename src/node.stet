@@ -115,6 +115,16 @@ pub fn Node.handle(edit self, prompt: Prompt, now: Reading) -> List<Action> {
     )
   }
 
+  // It prices a call just as it was asked to.
+  claim every pricing: PricingId {
+    @pricer.call(pricing)
+      == if prompt is :price(asked, call) and asked == pricing {
+        call
+      } else {
+        (old @pricer).call(pricing)
+      }
+  }
+
   // Only an answer can finish a bill.
   claim every action in result { action is not :tell(:priced(_, _)) }
 
@@ -154,9 +164,16 @@ pub fn Node.receive(edit self, from: NodeId, message: Message, now: Reading) -> 
   claim every id: ChangeId { @begun(id) == (old self).begun(id) }
   claim every id: ChangeId { identical(@change(id), (old self).change(id)) }
 
+  // No message alters a call, and a bill is for the call that has its number.
+  claim every pricing: PricingId {
+    @pricer.call(pricing) is none or @pricer.call(pricing) == (old @pricer).call(pricing)
+  }
+
   claim every action in result {
-    if action is :tell(:priced(_, bill)) {
-      message is :answer(query, version) and (old @pricer).may_conclude(query, version, bill)
+    if action is :tell(:priced(pricing, bill)) {
+      (old @pricer).call(pricing) == bill.call
+        and message is :answer(query, version)
+        and (old @pricer).may_conclude(query, version, bill)
     }
   }
 

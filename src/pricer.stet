@@ -9,6 +9,9 @@ pub type Pricer { pub readonly drafts: Map<PricingId, Bill> = Map() }
 
 pub fn Pricer.new() -> Pricer { Pricer {} }
 
+// The call that it's pricing under this number.
+pub spec fn Pricer.call(self, pricing: PricingId) -> Call? { @drafts.get(pricing)?.call }
+
 // Whether an unfinished bill relies on this answer about its plan.
 pub spec fn Pricer.believes(self, query: Query, version: Version?) -> Bool {
   @drafts.get(query.pricing) is some(draft)
