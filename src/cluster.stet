@@ -3,7 +3,7 @@
 part guarantees
 
 import ./bill { Bill, Call }
-import ./change { Change, ChangeId }
+import ./change { Change, ChangeId, Outcome }
 import ./history { Version }
 import ./node { Node, Prompt }
 import ./protocol { Action, Message, Notice, PricingId, Query, Timer }
@@ -36,11 +36,15 @@ pub type Cluster {
   claim if @clocks_held {
     every node in @nodes { node.commits_are_before(@now) }
   }
-  // With good clocks, no change began later than its coordinator thought possible.
+  // Only a change's own coordinator has a round for it.
   claim every index, node in @nodes {
+    every id: ChangeId { node.change(id) is none or id.coordinator == index }
+  }
+  // With good clocks, no change began later than its coordinator thought possible.
+  claim every node in @nodes {
     every id: ChangeId {
       if @clocks_held and node.begun(id) is some(reading) {
-        id.coordinator == index and @begun_at.get(id) is some(time) and time <= reading.latest
+        @begun_at.get(id) is some(time) and time <= reading.latest
       }
     }
   }
@@ -67,7 +71,14 @@ pub type Cluster {
   claim every method except [prompt, deliver] { @clocks_held == old @clocks_held }
   // No step, on any node, alters what a read has answered.
   claim every method { @keeps_answers_of(old self) }
-  // Nor does any alter what a change was begun with.
+  // Nor does any alter how a change ended, or what it was begun with.
+  claim every method {
+    every id: ChangeId {
+      every outcome: Outcome {
+        if (old self).has_ended(id, outcome) { @has_ended(id, outcome) }
+      }
+    }
+  }
   claim every method {
     every id: ChangeId {
       if (old self).change(id) is some(change) { identical(@change(id), change) }
@@ -90,12 +101,13 @@ pub spec fn Cluster.has_written(self, item: Item, version: Version) -> Bool {
     and change.definition_of(item) == version.definition
 }
 
+pub spec fn Cluster.has_ended(self, id: ChangeId, outcome: Outcome) -> Bool {
+  id.coordinator < @nodes.size and @nodes[id.coordinator].has_decided(id, outcome)
+}
+
 // Whether the change's coordinator has finished it, with this timestamp.
 pub spec fn Cluster.has_committed(self, id: ChangeId, timestamp: Micros) -> Bool {
-  id.coordinator < @nodes.size
-    and @nodes[id.coordinator].rounds.get(id) is some(round)
-    and round.stage is :decided(:committed(chosen))
-    and chosen == timestamp
+  @has_ended(id, :committed(timestamp))
 }
 
 // Whether this version applies to the item at this timestamp, and no change can still alter that.
@@ -135,7 +147,7 @@ pub spec fn Cluster.confirms(self, bill: Bill) -> Bool {
 pub spec fn Cluster.bears_out(self, node: NodeId, notice: Notice) -> Bool {
   match notice {
     :priced(pricing, bill) => @asked.get((node, pricing)) == bill.call and @confirms(bill)
-    :finished(id, outcome) => node < @nodes.size and @nodes[node].has_decided(id, outcome)
+    :finished(id, outcome) => node == id.coordinator and @has_ended(id, outcome)
     :applied(id, outcome) => node < @nodes.size and @nodes[node].shard.outcomes.get(id) == outcome
     :stamped(_, _) | :held(_, _) => true
   }

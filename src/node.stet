@@ -23,6 +23,7 @@ pub type Node {
   // A restart resumes only the open rounds, so none is closed while a participant may need it.
   claim every id, round in @rounds { round.is_over() or @open_rounds.has(id) }
   claim every method { @keeps_word_of(old self) }
+  claim every method { @keeps_decisions_of(old self) }
   claim every method { @shard.keeps_answers_of(old @shard) }
 
 // What makes a node act, other than a message. A crash loses the node's timers.
@@ -54,6 +55,14 @@ pub spec fn Node.keeps_word_of(self, earlier: Node) -> Bool {
   every to: NodeId {
     every message: Message {
       if earlier.stands_by(to, message) { @stands_by(to, message) }
+    }
+  }
+}
+
+pub spec fn Node.keeps_decisions_of(self, earlier: Node) -> Bool {
+  every id: ChangeId {
+    every outcome: Outcome {
+      if earlier.has_decided(id, outcome) { @has_decided(id, outcome) }
     }
   }
 }

@@ -26,16 +26,24 @@ pub type Round {
   unconfirmed: Set<NodeId>,  // The participants that may not have heard the outcome.
 }
   claim if @stage.timestamp() is some(timestamp) { @allows(timestamp) }
+  // A change that has its timestamp keeps it, and can't be aborted.
+  claim every method {
+    if (old @stage).timestamp() is some(timestamp) { @stage.timestamp() == timestamp }
+  }
   // A decision is never taken back.
   claim every method {
     if old @stage is :decided(_) { @stage == old @stage }
   }
 
-// The timestamp isn't before the change began, or below any participant's proposal.
+// The timestamp isn't before the change began, or below any participant's proposal. It's no higher
+// than that needs either, since that would make the commit wait longer.
 pub spec fn Round.allows(self, timestamp: Micros) -> Bool {
-  timestamp >= @begun.latest and every shard, _ in @change.writes {
-    @votes.get(shard) is some(proposal) and proposal <= timestamp
-  }
+  timestamp >= @begun.latest
+    and (every shard, _ in @change.writes {
+      @votes.get(shard) is some(proposal) and proposal <= timestamp
+    })
+    and (timestamp == @begun.latest
+      or any shard, _ in @change.writes { @votes.get(shard) == timestamp })
 }
 
 // A round sends each participant all of its writes, announces only the outcome that it has reached,
@@ -160,7 +168,7 @@ fn Round.lowest_timestamp(self) -> Micros? {
 }
 
 fn Round.commit_or_wait(edit self, timestamp: Micros, now: Reading) -> List<Action> {
-  proved require @stage is not :decided(_) and @allows(timestamp)
+  proved require (@stage is :voting or @stage == :waiting(timestamp)) and @allows(timestamp)
 
   if now.is_surely_after(timestamp) { return @decide(:committed(timestamp)) }
   @stage = :waiting(timestamp)
@@ -168,7 +176,7 @@ fn Round.commit_or_wait(edit self, timestamp: Micros, now: Reading) -> List<Acti
 }
 
 fn Round.decide(edit self, outcome: Outcome) -> List<Action> {
-  proved require @stage is not :decided(_)
+  proved require @stage is :voting or (@stage is :waiting(chosen) and outcome == :committed(chosen))
   proved require if outcome is :committed(timestamp) { @allows(timestamp) }
 
   @stage = :decided(outcome)
