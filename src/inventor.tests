@@ -4,6 +4,7 @@ import ./bill { Call }
 import ./parser
 import ./record { Record }
 import ./scenario { Percent, Pricing, Scenario }
+import ./simulation
 import ./tariff { Definition, Item }
 import ./timing
 
@@ -94,11 +95,37 @@ test "every committed write shows from its timestamp on, and no aborted one does
   }
 
   run = Record.of_run(scene, seed)
+  expect audit.breaches(:final_reads, scene, run) == []
   for id, pricing in scene.pricings {
     expect run.pricings[id].bill is some(bill)
       and bill.plan_version?.definition
         == in_force(scene, run, pricing.call.plan, pricing.call.started)
   }
+}
+
+// The record keeps only the last of each, so the audit wouldn't see an earlier one.
+test "each change ends once, on just its own shards, and each call is priced once" (
+  seed: Int,
+  shards: FewShards,
+  bad_clocks: Bool,
+) {
+  scene = invented(seed, shards, bad_clocks)
+  var finished = List<Int>(), applied = List<(Int, Int)>(), priced = List<Int>()
+  simulation.run(scene, seed, entry => match entry.what {
+    :told(:finished(id, _)) => finished.push(id.number)
+    :told(:applied(id, _)) => applied.push((id.number, entry.node))
+    :told(:priced(id, _)) => priced.push(id)
+    else => {}
+  })
+
+  var participants = List<(Int, Int)>()
+  for number, named in scene.changes {
+    for shard, _ in named.change.writes { participants.push((number, shard)) }
+  }
+
+  expect finished.sorted() == List.filled_by(scene.changes.size, number => number)
+  expect applied.sorted() == participants.sorted()
+  expect priced.sorted() == List.filled_by(scene.pricings.size, id => id)
 }
 
 test "invented changes write to several shards, and to several items on one" {

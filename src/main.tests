@@ -23,6 +23,23 @@ test "a run that breaks a rule says so, and exits with 1" with scenarios {
   })
 }
 
+test "a change that's announced before its timestamp exits with 1 too" with scenarios {
+  input = """
+    shard a holds prices local
+    clock a offset 1s
+    at 0s change rise via a: local rate 10
+    """
+
+  with_tool(() => {
+    played = run_command("run -", input: input)
+    expect played.exit_code == 1 and played.stdout.count("BROKEN") == 1
+    expect played.stdout.contains("""
+      BROKEN  no change was seen until its timestamp had passed
+                rise (1004.000) was seen at 8.006
+      """)
+  })
+}
+
 test "a call without a tariff has no amount" with scenarios {
   input = """
     shard a holds plans basic

@@ -47,3 +47,15 @@ test "a query about the future is answered when its time may have come" {
   expect node.handle(:timer(:early_query(2, query)), around(195))
     == [:send(2, :answer(query, none))]
 }
+
+test "a query that's still early gets a new timer when its old one fires or is lost" {
+  var node = Node()
+  wait = Action.set_timer(95, :early_query(2, query))
+  expect node.receive(2, :query(query), around(100)).has(wait)
+
+  // The clock has been set back meanwhile.
+  expect node.handle(:timer(:early_query(2, query)), around(100)).has(wait)
+
+  _ = node.handle(:restart, around(100))
+  expect node.receive(2, :query(query), around(100)).has(wait)
+}

@@ -74,6 +74,26 @@ test complaint {
   "at 1s jump a by 200d\nat 1s jump a by 200d" => "the jumps add up to more than 365 days"
 }
 
+// The audit takes two pricings with one name for the same call.
+test "a name is for one call or one change" {
+  call = "at 1s call x via a: plan basic seconds 1\n"
+  change = "at 1s change x via a: local rate 1\n"
+  expect complaint(call + call) == "there's already a call 'x'"
+  expect complaint(change + change) == "there's already a change 'x'"
+}
+
+test "a call can be priced as it starts, and not a microsecond sooner" {
+  call = "at 1s call x via a: plan basic seconds 1\n"
+  expect complaint(call + "at 1s reprice x via b") == "accepted"
+  expect complaint(call + "at 999999us reprice x via b") == "'x' can't be priced before it starts"
+}
+
+test "a change keeps all of its writes to one shard" {
+  parsed = parse("shard a holds prices day night\nat 0s change x via a: day rate 2; night rate 1")
+  writes = parsed.changes[0].change.writes[0]
+  expect writes.size == 2 and writes["day"] == :price(2) and writes["night"] == :price(1)
+}
+
 test "a rate is never rounded or negative" {
   expect complaint("at 1s change x via a: local rate {each("-1", "0.0001", "1000001", "x")}")
     .starts_with("rate must be from 0 to 1000000")

@@ -22,7 +22,7 @@ test "$(wc -l < out)" -gt 80000
   echo 'at 1s call ann via b: plan basic seconds 1000000000'
 } > slow
 "$PROGRAM" run slow > out
-grep -q '^ann .* 33333333300000$' out
+grep -q '^ann .* 1000000000  33333333300000$' out
 
 {
   shards
