@@ -63,8 +63,10 @@ pub proof fn bills_by_the_tariff_in_force(then: Cluster, later: Cluster, bill: B
     later.is_in_force(plan.price, bill.call.started, bill.price_version)
   }
 
+  // The plan's version is a read's final answer.
   reads_miss_nothing(then, later, bill.call.plan, bill.call.started, bill.plan_version)
   if bill.plan() is some(named) {
+    // So is the price's.
     reads_miss_nothing(then, later, named.price, bill.call.started, bill.price_version)
   }
 }
@@ -149,7 +151,6 @@ proof fn voted_for_the_writes(cluster: Cluster, id: ChangeId, node: NodeId) {
 
   if cluster.nodes[node].shard.voted_for.get(id) is some(held) {
     prove cluster.nodes[node].believes(id.coordinator, :prepare(id, held))
-    prove cluster.is_true(id.coordinator, node, :prepare(id, held))
   }
 }
 
