@@ -9,9 +9,9 @@
 1. While clocks stay within their bounds, a change begun after another finished gets a larger timestamp.
 2. A change's timestamp is no lower than what any of its shards proposed.
 3. While clocks stay within their bounds, nobody sees a change until its timestamp has passed.
-4. A read at a given timestamp always returns the same tariff, whatever crashes and whatever the clocks say. So it waits for any undecided change that could alter its answer.
-5. Pricing a call again gives the same whole-cent amount.
-6. A change takes effect on all of its shards, at one timestamp, or on none.
+4. A read at a given timestamp always returns the same tariff, whatever crashes and whatever the clocks say. It sees every change to its item that commits at or before that timestamp, so it waits for any undecided one that could.
+5. A call is priced by the tariff in force at its start, so pricing it again gives the same whole-cent amount.
+6. A change takes effect with all of its writes on all of its shards, at one timestamp, or on none.
 
 ## Other rules
 - A change is aborted if a vote is still missing after 3.15 s, or if its coordinator crashes before the votes are in. Nothing tries it again.

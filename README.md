@@ -49,14 +49,28 @@ Clocks are set every 10 s. A clock is then off by its `offset` and admits to its
 
 ## What's proved
 These hold for any number of nodes, however messages are lost, repeated or reordered, and whenever nodes restart (src/guarantees.stet and src/cluster.stet).
-- While clocks stay within their bounds, a change begun after another finished gets a larger timestamp, and no shard holds a version until its timestamp has passed.
-- A committed change has a vote from every participant, and a timestamp no lower than any of their proposals.
-- Shards hold only committed versions, and no two disagree about a change's outcome or timestamp.
-- Whatever the clocks say, a read at a given timestamp always gets the same answer, and two bills for one call have the same tariff and amount.
 
-It's also proved that an amount is the nearest whole cent to the billed time at the rate, and that a commit wait's timer is set for exactly the time that the clock says is left.
+While clocks stay within their bounds:
+- A change begun after another finished gets a larger timestamp.
+- No shard holds a version, and no bill shows one, until its timestamp has passed.
+
+Whatever the clocks say:
+- A committed change has a vote from every participant, and a timestamp no lower than any of their proposals. How a change ended is never taken back, and no two shards disagree about it.
+- A shard holds only what committed changes wrote to it, at their timestamps. Once it has heard of a commit, it holds all that the change wrote there, and a coordinator counts a change as over only when every participant does.
+- A read gets the last version that a committed change wrote to its item at or before its timestamp, or nothing if there's none. That counts changes that commit after it's answered, so it always gets the same answer. In a tie, the change with the higher number wins.
+- A bill is for the very call that its node was asked to price under that number. It has the plan that was in force at the call's start, and that plan's price at that time, so two bills for one call have the same tariff and amount.
+
+These are proved of single functions:
+- A bill's amount is the nearest whole cent to its call's billed time, under the plan and the price on the bill.
+- A timestamp is no higher than the votes and the coordinator's clock at the start require, and a commit wait's timer is set for exactly the time that the clock says is left.
+
+## Where the proofs stop
+- They say that nothing wrong happens, and not that anything happens. Nodes that ignored every message would meet them.
+- They begin with the changes, calls and clock readings that are handed to the cluster, and end with the outcomes and bills that it hands back. The parser, the simulator, the audit and what's printed are outside them.
+- Assumed: nodes follow the rules, a step is saved whole before its messages leave, and a crash never damages what was saved.
 
 ## What's only tested or checked
-- Tested: that every change and call finishes, that each participant gets the right writes and the outcome, and the parser, the simulator, the audit and what's printed. Random runs are compared with the audit and with a plain model.
-- Checked on every step, with a panic if false: a change begins only once, a message comes from the node that may send it, and a shard is only told to commit what it voted for, at or above its proposal.
-- Assumed: nodes follow the rules, a step is saved whole before its messages leave, and a crash never damages what was saved.
+- Tested on random runs: that every change and call finishes once, and that each participant hears the outcome. The runs are compared with the audit and with a plain model, and every write is read back.
+- Tested on examples: the parser, what's printed, what a shard proposes, and that the simulator's losses, repeats, delays and outages really happen.
+- The audit is tested on forged runs at the edge of each rule, and its check of the order against one that compares every pair. It sees a shard's versions only through the calls that a scenario prices.
+- Checked on every step, with a panic if false: a change begins only once and on its own coordinator, a message comes from the node that may send it, and a shard is only told to commit what it voted for, at or above its proposal.
