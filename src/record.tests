@@ -65,3 +65,18 @@ test "a crash and a clock that falls back don't reprice a call" {
   expect record.cents(1) == 20 and record.cents(2) == 20
   expect record.out_of_bounds.keys() == [1]
 }
+
+test "a clock that falls back doesn't hold a call that was already priced" {
+  record = played("at 11s jump plans by -1h\nat 12s reprice ann via billing")
+  expect record.pricings[1].holds.is_empty() and record.pricings[1].priced_at == 12_004_000
+}
+
+test "nor does it hold a repeat of a query that was answered at once" {
+  record = played("""
+    network delay 30ms
+    at 15s call bob via billing: plan basic seconds 60
+    at 15.07s jump plans by -1s
+    """)
+
+  expect record.pricings[1].priced_at == 15_120_000 and record.pricings[1].holds.is_empty()
+}
