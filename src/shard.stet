@@ -107,7 +107,11 @@ pub fn Shard.read(edit self, name: Str, timestamp: Micros, now: Reading) -> Read
   // Only a final answer is given.
   claim if result is :answer(answer) { @is_final(name, timestamp, answer) }
 
-  // A read never waits without cause.
+  // A read never waits without cause, and never if its answer is final already.
+  claim every answer: Version? {
+    if (old self).is_final(name, timestamp, answer) { result == :answer(answer) }
+  }
+
   claim (result is :too_early) == (timestamp > now.latest)
   claim if result is :undecided(id) {
     @undecided.get(id) is some(held) and held.proposal <= timestamp and held.writes.has(name)
