@@ -20,7 +20,7 @@
 - A request is repeated after 50 ms, and then at doubling pauses of up to a minute. A node's messages to itself arrive at once.
 - A coordinator reads its clock again only when its timer fires. If the clock is set during a commit wait, the wait isn't cut short.
 - A call's timestamp is its `started` time, which is its line's time by default. It can't be priced before that.
-- A call whose plan or price didn't exist yet has no amount, and shows `-`. One that's held by `(clock)` reached a shard whose clock said that it hadn't started yet.
+- A call whose plan or price didn't exist yet has no amount, and shows `-`. One that's held by `(clock)` reached a shard whose clock said that it hadn't started yet, and which had no read or commit that late.
 - Writing a plan replaces all of it. By default it has no free seconds, and a step of one second.
 - A change counts as begun after another finished if that's the order in the trace, even within one microsecond.
 - Events at the same time happen in the order of their lines. `clock` and `network` lines apply to the whole run, wherever they are.

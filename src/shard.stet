@@ -112,13 +112,13 @@ pub fn Shard.read(edit self, name: Str, timestamp: Micros, now: Reading) -> Read
     if (old self).is_final(name, timestamp, answer) { result == :answer(answer) }
   }
 
-  claim (result is :too_early) == (timestamp > now.latest)
+  claim (result is :too_early) == (timestamp > now.latest and timestamp > old @floor)
   claim if result is :undecided(id) {
     @undecided.get(id) is some(held) and held.proposal <= timestamp and held.writes.has(name)
   }
 
   // Answering now would raise the floor, and so make the next changes wait longer.
-  if timestamp > now.latest { return :too_early }
+  if timestamp > max(now.latest, @floor) { return :too_early }
 
   // The floor rises even if the read has to wait, so that newer changes can't hold it up too.
   @floor = max(@floor, timestamp)
