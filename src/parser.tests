@@ -98,3 +98,8 @@ test "a rate is never rounded or negative" {
   expect complaint("at 1s change x via a: local rate {each("-1", "0.0001", "1000001", "x")}")
     .starts_with("rate must be from 0 to 1000000")
 }
+
+test "a clock's bounds aren't rounded to other ones" {
+  expect complaint("clock a doubt 1.5us offset -1.5us")
+    == "'1.5us' isn't a whole number of microseconds"
+}
