@@ -43,7 +43,7 @@ Start reading at src/node.stet, which joins round.stet, shard.stet and pricer.st
     at TIME isolate SHARD for TIME
     at TIME jump SHARD by TIME
 
-A WRITE is `PRICE rate CENTS_PER_MINUTE` or `PLAN price PRICE [free SECONDS] [step SECONDS]`. A TIME looks like `250us`, `40ms` or `1.5s`, and `#` starts a comment. Declare a name before using it.
+A WRITE is `PRICE rate CENTS_PER_MINUTE` or `PLAN price PRICE [free SECONDS] [step SECONDS]`. A TIME looks like `250us`, `40ms` or `1.5s`, in whole microseconds, and `#` starts a comment. Declare a name before using it.
 
 Clocks are set every 10 s. A clock is then off by its `offset` and admits to its `doubt`, which is 4ms by default. The error grows by `drift` parts per million, and the doubt by 500. A `jump` lasts until the clock is next set. By default the network takes 1ms and loses nothing.
 

@@ -18,10 +18,16 @@ pub fn name(word: Str) -> Text {
 }
 
 pub fn signed_time(word: Str) -> Micros {
-  duration = time.parse_duration(word) else refuse("'{word}' isn't a time, such as 250ms or 1.5s")
-  if duration.micros().abs() > longest_time { refuse("'{word}' is more than 365 days") }
-  duration.micros()
+  micros = rounded_down(word) else refuse("'{word}' isn't a time, such as 250ms or 1.5s")
+  if micros.abs() > longest_time { refuse("'{word}' is more than 365 days") }
+
+  // Rounding the opposite time down rounds this one up, so they agree only if nothing was lost.
+  opposite = word.strip_prefix("-").map(size => "{size}") else "-{word.trim_prefix("+")}"
+  if rounded_down(opposite) != -micros { refuse("'{word}' isn't a whole number of microseconds") }
+  micros
 }
+
+fn rounded_down(word: Str) -> Micros? { (try time.parse_duration(word)).micros() }
 
 pub fn unsigned_time(word: Str) -> Micros {
   micros = signed_time(word)
