@@ -80,3 +80,16 @@ test "nor does it hold a repeat of a query that was answered at once" {
 
   expect record.pricings[1].priced_at == 15_120_000 and record.pricings[1].holds.is_empty()
 }
+
+// The clock on `plans` is out of its bounds from 18s until it's set at 20s. Its timer fires just
+// before that, and it then has to wait some more.
+test "a bad clock that only draws out a commit wait is seen" {
+  record = played("""
+    clock plans drift -1000
+    clock rates doubt 2087ms
+    at 17.891s change cut via plans: local rate 1
+    """)
+
+  expect record.changes[2].finished_at == 20_001_945
+  expect record.out_of_bounds.get(0) == 19_998_787
+}
