@@ -128,6 +128,39 @@ test "each change ends once, on just its own shards, and each call is priced onc
   expect priced.sorted() == List.filled_by(scene.pricings.size, id => id)
 }
 
+test "the trace has the step that sent each message, and each that set a commit wait" (
+  seed: Int,
+  shards: FewShards,
+  bad_clocks: Bool,
+) {
+  var scene = invented(seed, shards, bad_clocks)
+  (scene.network.repeat, scene.network.jitter) = (0, 0)  // So an arrival says when it was sent.
+  var entries = List<simulation.Entry>()
+  simulation.run(scene, seed, entry => entries.push(entry))
+
+  var steps = Set<(Int, Int)>(), stamped_at = Map<Int, Int>()
+  for at, entry in entries {
+    steps.add((entry.node, entry.time))
+    match entry.what {
+      :received(from, _) if from != entry.node =>
+        expect steps.has((from, entry.time - scene.network.delay))
+      :told(:stamped(id, _)) => stamped_at[id.number] = entry.time
+      // A wait ends when an earlier reading said that it would, unless it ends at once or in a
+      // restart.
+      :told(:finished(id, :committed(timestamp))) if entry.time > stamped_at[id.number] =>
+        expect entries[..at].any(step => {
+          step.node == entry.node
+            and if step.time == entry.time {
+              step.what is :restarted
+            } else {
+              entry.time - step.time == timestamp + 1 - step.reading.earliest
+            }
+        })
+      else => {}
+    }
+  }
+}
+
 test "invented changes write to several shards, and to several items on one" {
   changes = invented(each(0..5), 4, false).changes[1..].map(named => named.change)
   expect changes.any(change => change.writes.size > 1)
