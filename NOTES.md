@@ -23,6 +23,7 @@
 - A call whose plan or price didn't exist yet has no amount, and shows `-`. One that's held by `(clock)` reached a shard whose clock said that it hadn't started yet, and which had no read or commit that late.
 - Writing a plan replaces all of it. By default it has no free seconds, and a step of one second.
 - A change counts as begun after another finished if that's the order in the trace, even within one microsecond.
+- The trace leaves out a timer that finds nothing left to do.
 - Events at the same time happen in the order of their lines. `clock` and `network` lines apply to the whole run, wherever they are.
 - A time with a part of a microsecond is refused. Digits finer than a nanosecond are ignored.
 - So that sums fit, a time is at most 365 days, and so are all the jumps together. A count of seconds is at most a billion, a rate is at most a million cents with three places, and drift is at most 100,000 parts per million. Loss and repeats are at most 99 percent.

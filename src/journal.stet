@@ -1,6 +1,6 @@
 // Describes each thing that happens in a run, in a line.
 import ./change { ChangeId, Outcome }
-import ./protocol { Message, Notice, PricingId, Query }
+import ./protocol { Message, Notice, PricingId, Query, Timer }
 import ./scenario { Scenario }
 import ./simulation { Entry, Happening }
 import ./timing { in_ms }
@@ -17,6 +17,7 @@ fn happening(scenario: Scenario, what: Happening) -> Text {
     :asked(id) => "is asked to price {scenario.pricings[id].name}"
     :received(from, sent) => "hears from {scenario.shards[from].name}: {message(scenario, sent)}"
     :missed(from, sent) => "misses from {scenario.shards[from].name}: {message(scenario, sent)}"
+    :woke(timer) => waking(scenario, timer)
     :told(told) => notice(scenario, told)
     :crashed => "crashes"
     :restarted => "restarts"
@@ -35,6 +36,16 @@ fn message(scenario: Scenario, sent: Message) -> Text {
     :answer(query, some(version)) =>
       "{subject(query)} was set by {scenario.change_name(version.change)}"
     :answer(query, none) => "{subject(query)} wasn't set"
+  }
+}
+
+fn waking(scenario: Scenario, timer: Timer) -> Text {
+  match timer {
+    :votes_due(id, _) => "still lacks a vote for {scenario.change_name(id)}"
+    :commit_wait(id) => "checks whether the timestamp of {scenario.change_name(id)} has passed"
+    :confirmations_due(id, _) => "repeats the outcome of {scenario.change_name(id)}"
+    :answer_due(query, _) => "asks again: what was {subject(query)}?"
+    :early_query(_, query) => "checks whether it can read {subject(query)} yet"
   }
 }
 

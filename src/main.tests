@@ -75,6 +75,7 @@ test "a trace shows a read waiting through a crash" with scenarios {
       "abroad stamps summer with 214.181\n",
       "abroad crashes\n",
       "plans holds a read for bob until summer is decided\n",
+      "plans asks again: what was basic at 250.000?\n",
       "abroad restarts\n",
       "abroad announces that summer is committed at 214.181\n",
       "plans hears from home: local at 250.000 was set by summer\n",

@@ -78,6 +78,7 @@ fn Record.add(edit self, turn: Turn, entry: Entry) {
       @pricings[id].priced_at = time
       @pricings[id].bill = bill
     }
-    :received(_, _) | :missed(_, _) | :crashed | :restarted | :isolated(_) | :jumped(_) => {}
+    :received(_, _) | :missed(_, _) | :woke(_) => {}
+    :crashed | :restarted | :isolated(_) | :jumped(_) => {}
   }
 }

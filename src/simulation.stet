@@ -17,6 +17,7 @@ pub type Happening =
   | asked(PricingId)
   | received(from: NodeId, Message)
   | missed(from: NodeId, Message)
+  | woke(Timer)
   | told(Notice)
   | crashed
   | restarted
@@ -120,14 +121,15 @@ fn Simulation.restart(edit self, node: NodeId) {
 
 fn Simulation.prompt(edit self, node: NodeId, take prompt: Prompt) {
   if @is_down(node) { return @machines[node].backlog.push(prompt) }
+  effects = @cluster.prompt(node, prompt, @reading(node))
   match prompt {
     :begin(change) => @note(node, :begun(change.id))
     :price(id, _) => @note(node, :asked(id))
     :restart => @note(node, :restarted)
-    :timer(_) => {}
+    :timer(_) if effects == Effects {} => {}  // What it was waiting for has already come.
+    :timer(timer) => @note(node, :woke(timer))
   }
 
-  effects = @cluster.prompt(node, prompt, @reading(node))
   @follow(node, effects)
 }
 
