@@ -40,3 +40,29 @@ grep -q '^ann .* 1000000000  33333333300000$' out
 } > burst
 "$PROGRAM" run burst > out
 test "$(grep -c 'local@c2000 ' out)" = 2000
+
+# The next two take a few seconds. They'd take minutes if a read looked at every undecided
+# change, or if every outcome sent it to wait for the next.
+
+# A bulk update is stuck behind its crashed coordinator, while calls wait for one of its prices.
+{
+  echo 'shard a holds plans basic'
+  echo "shard b holds prices $(seq 40000 | sed 's/^/p/' | tr '\n' ' ')"
+  echo 'shard c holds prices'
+  echo 'at 0s change launch via a: basic price p40000'
+  seq 40000 | sed 's/.*/at 1s change bulk& via c: p& rate 2/'
+  echo 'at 1005ms crash c for 1m'
+  seq 40000 | sed 's/.*/at 2s call c& via a: plan basic seconds 60/'
+} > stuck
+timeout 60 "$PROGRAM" run stuck > out
+test "$(grep -c ' p40000@bulk40000  *60  *2$' out)" = 40000
+
+# Calls wait for one burst of changes to their price, while the next burst is under way.
+{
+  shards
+  seq 20000 | sed 's/.*/at 1s change c& via a: local rate &/'
+  seq 20000 | sed 's/.*/at 1003ms change later& via a: local rate &/'
+  seq 20000 | sed 's/.*/at 1006ms call c& via a: plan basic seconds 1/'
+} > bursts
+timeout 60 "$PROGRAM" run bursts > out
+test "$(grep -c 'local@c20000 ' out)" = 20000
