@@ -59,3 +59,61 @@ test "a query that's still early gets a new timer when its old one fires or is l
   _ = node.handle(:restart, around(100))
   expect node.receive(2, :query(query), around(100)).has(wait)
 }
+
+// With so few values, changes often share an item or a proposal, and reads often fall on one.
+type Few = Int where 0 <= it <= 3
+data Undecided { names: List<Few>, proposal: Few, turn: u8 }
+data Read { name: Few, timestamp: Few }
+
+fn exactly(time: Few) -> Reading { Reading { earliest: 100 + time, latest: 100 + time } }
+
+fn is_in_the_way(change: Undecided, asked: Read) -> Bool {
+  change.names.has(asked.name) and change.proposal <= asked.timestamp
+}
+
+// The reads that the node dealt with in one step, and those of them that it answered.
+fn handled(actions: [Action]) -> (List<PricingId>, List<PricingId>) {
+  var touched = List<PricingId>(), answered = List<PricingId>()
+  for action in actions {
+    match action {
+      :tell(:held(pricing, _)) => touched.push(pricing)
+      :send(_, :answer(asked, _)) => answered.push(asked.pricing)
+      else => {}
+    }
+  }
+
+  ((touched + answered).sorted(), answered.sorted())
+}
+
+test "a held read costs nothing until its way is clear, and is then answered once" (
+  changes: List<Undecided>,
+  reads: List<Read>,
+) {
+  var node = Node(), left = List<(ChangeId, Undecided)>()
+  for number, change in changes {
+    id = ChangeId { number, coordinator: 1 }
+    writes = Map.of(change.names, name => ("p{name}", Definition.price(10)))
+    _ = node.receive(1, :prepare(id, writes), exactly(change.proposal))
+    left.push((id, change))
+  }
+
+  for pricing, asked in reads {
+    item = Item { shard: 0, name: "p{asked.name}" }
+    repeated = Query { pricing, item, timestamp: 100 + asked.timestamp }
+    for _ in 0..2 { _ = node.receive(2, :query(repeated), around(300)) }
+  }
+
+  left.sort_by(((_, change)) => change.turn)
+  while left.pop() is some((id, change)) {
+    var cleared = List<PricingId>()
+    for pricing, asked in reads {
+      if is_in_the_way(change, asked)
+          and not left.any(((_, other)) => is_in_the_way(other, asked)) {
+        cleared.push(pricing)
+      }
+    }
+
+    outcome: Outcome = if change.turn % 2 == 0 { :aborted } else { :committed(103) }
+    expect handled(node.receive(1, :decision(id, outcome), around(300))) == (cleared, cleared)
+  }
+}
