@@ -4,6 +4,8 @@ import ./timing { Micros }
 
 pub data ChangeId { number: Size, coordinator: NodeId }
 
+pub ChangeId is Ordered
+
 // What a change writes on one shard, by name.
 pub type Writes = Map<Text, Definition>
 

@@ -1,6 +1,7 @@
 // What a shard keeps on its disk: its versions, and the promises that it has made about them.
 import ./change { ChangeId, Outcome, Writes }
 import ./history { History, Version }
+import ./pending { Pending, Proposed }
 import ./timing { Micros, Reading }
 
 // A change that this shard has voted for, and whose outcome it hasn't heard.
@@ -11,7 +12,8 @@ type Histories = Map<Text, History>
 pub type Shard {
   histories: Histories = Map(),
   undecided: Map<ChangeId, Prepared> = Map(),
-  floor: Micros = 0,  // Every proposal from now on will be above this.
+  pub readonly pending: Pending = Pending(),  // The same changes, by item.
+  floor: Micros = 0,                          // Every proposal from now on will be above this.
   pub readonly proposals: Map<ChangeId, Micros> = Map(),
   pub readonly outcomes: Map<ChangeId, Outcome> = Map(),
   // The writes that each vote was for. Once a change is decided, only proofs need them.
@@ -22,6 +24,14 @@ pub type Shard {
     @proposals.get(id) == prepared.proposal
       and not @outcomes.has(id)
       and identical(@voted_for.get(id), prepared.writes)
+  }
+  claim every name: Text {
+    every change: Proposed {
+      @pending.has(name, change)
+        == (@undecided.get(change.1) is some(prepared)
+          and prepared.proposal == change.0
+          and prepared.writes.has(name))
+    }
   }
   claim every id, _ in @proposals { @undecided.has(id) or @outcomes.has(id) }
   claim every id: ChangeId { @voted_for.has(id) == @proposals.has(id) }
@@ -77,7 +87,11 @@ pub fn Shard.prepare(edit self, id: ChangeId, writes: Writes, now: Reading) -> M
   @voted_for = proof_only(@voted_for.with_entry(id, writes))
 
   // An abort can overtake the request to prepare.
-  if not @outcomes.has(id) { @undecided[id] = Prepared { proposal, writes } }
+  if not @outcomes.has(id) {
+    @undecided[id] = Prepared { proposal, writes }
+    @pending.add((proposal, id), writes)
+  }
+
   proposal
 }
 
@@ -97,6 +111,7 @@ pub fn Shard.decide(edit self, id: ChangeId, outcome: Outcome) {
   if @outcomes.has(id) { return }
   @outcomes[id] = outcome
   prepared = @undecided.swap_remove(id) else return
+  @pending.remove((prepared.proposal, id), prepared.writes)
   if outcome is :committed(timestamp) {
     add_versions(edit @histories, id, timestamp, prepared.writes)
     @floor = max(@floor, timestamp)
@@ -122,14 +137,14 @@ pub fn Shard.read(edit self, name: Str, timestamp: Micros, now: Reading) -> Read
 
   // The floor rises even if the read has to wait, so that newer changes can't hold it up too.
   @floor = max(@floor, timestamp)
-  for id, prepared in @undecided {
-    if prepared.may_alter(name, timestamp) { return :undecided(id) }
+  if @pending.first(name) is some((proposal, id)) and proposal <= timestamp {
+    return :undecided(id)
   }
 
   :answer(version_at(@histories, name, timestamp))
 }
 
-fn Prepared.may_alter(self, name: Str, timestamp: Micros) -> Bool {
+spec fn Prepared.may_alter(self, name: Str, timestamp: Micros) -> Bool {
   @proposal <= timestamp and @writes.has(name)
 }
 
