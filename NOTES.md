@@ -21,6 +21,7 @@
 - A coordinator reads its clock again only when its timer fires. If the clock is set during a commit wait, the wait isn't cut short.
 - A call's timestamp is its `started` time, which is its line's time by default. It can't be priced before that.
 - A call whose plan or price didn't exist yet has no amount, and shows `-`. One that's held by `(clock)` reached a shard whose clock said that it hadn't started yet, and which had no read or commit that late.
+- `held by` needn't name every change in a call's way. It names the one with the lowest proposal each time that a shard is asked, and the one whose outcome lets the read go.
 - Writing a plan replaces all of it. By default it has no free seconds, and a step of one second.
 - A change counts as begun after another finished if that's the order in the trace, even within one microsecond.
 - The trace leaves out a timer that finds nothing left to do.

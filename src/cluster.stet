@@ -149,7 +149,7 @@ pub spec fn Cluster.bears_out(self, node: NodeId, notice: Notice) -> Bool {
     :priced(pricing, bill) => @asked.get((node, pricing)) == bill.call and @confirms(bill)
     :finished(id, outcome) => node == id.coordinator and @has_ended(id, outcome)
     :applied(id, outcome) => node < @nodes.size and @nodes[node].shard.outcomes.get(id) == outcome
-    :stamped(_, _) | :held(_, _) => true
+    :stamped(_, _) | :held(_, _) | :released(_, _) => true
   }
 }
 

@@ -57,6 +57,8 @@ fn notice(scenario: Scenario, told: Notice) -> Text {
     :held(id, :undecided(change)) =>
       "{holding(scenario, id)} {scenario.change_name(change)} is decided"
     :held(id, :too_early) => "{holding(scenario, id)} its timestamp may have come"
+    :released(id, last) =>
+      "releases a read for {scenario.pricings[id].name}, as {scenario.change_name(last)} is decided"
     :priced(id, bill) if bill.cents() is some(cents) =>
       "prices {scenario.pricings[id].name} at {cents.with_noun("cent", "cents")}"
     :priced(id, _) => "finds no tariff for {scenario.pricings[id].name}"

@@ -78,6 +78,7 @@ test "a trace shows a read waiting through a crash" with scenarios {
       "plans asks again: what was basic at 250.000?\n",
       "abroad restarts\n",
       "abroad announces that summer is committed at 214.181\n",
+      "plans releases a read for bob, as summer is decided\n",
       "plans hears from home: local at 250.000 was set by summer\n",
       "  508.000  [503.746, 512.254]    plans prices bob at 13 cents\n",
     ] {

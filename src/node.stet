@@ -2,6 +2,7 @@
 // to it, and prices the calls that are. It knows the time only from its own clock's readings.
 import ./bill { Call }
 import ./change { Change, ChangeId, Outcome }
+import ./holding { HeldQueries }
 import ./pricer { Pricer }
 import ./protocol { Action, Message, PricingId, Query, Timer }
 import ./round { Cue, Round }
@@ -16,7 +17,7 @@ pub type Node {
   pub readonly rounds: Map<ChangeId, Round> = Map(),
   open_rounds: Set<ChangeId> = Set(),
   pub readonly pricer: Pricer = Pricer(),
-  held_queries: Map<ChangeId, Set<(NodeId, Query)>> = Map(),
+  held_queries: HeldQueries = HeldQueries(),
   early_queries: Set<(NodeId, Query)> = Set(),  // Each has one timer, however often it's asked.
 }
   claim every id, round in @rounds { round.change.id == id }
@@ -214,11 +215,16 @@ fn Node.step_round(edit self, id: ChangeId, cue: Cue, now: Reading) -> List<Acti
 
 fn Node.apply(edit self, id: ChangeId, outcome: Outcome, now: Reading) -> List<Action> {
   if @shard.outcomes.has(id) { return [] }
+  names = @shard.items_awaiting(id)
   @shard.decide(id, outcome)
 
   var actions: List<Action> = [:tell(:applied(id, outcome))]
-  if @held_queries.swap_remove(id) is some(queries) {
-    for (from, query) in queries { actions += @serve(from, query, now) }
+  for name in names {
+    lowest_proposal = @shard.pending.first(name).map(((proposal, _)) => proposal)
+    for (from, query) in @held_queries.take_before(name, lowest_proposal) {
+      actions.push(:tell(:released(query.pricing, id)))
+      actions += @serve(from, query, now)
+    }
   }
 
   actions
@@ -228,7 +234,7 @@ fn Node.serve(edit self, from: NodeId, query: Query, now: Reading) -> List<Actio
   match @shard.read(query.item.name, query.timestamp, now) {
     :answer(version) => [:send(from, :answer(query, version))]
     :undecided(id) => {
-      @held_queries.get_or_insert(id, Set()).add((from, query))
+      @held_queries.add(from, query)
       [:tell(:held(query.pricing, :undecided(id)))]
     }
     :too_early if @early_queries.has((from, query)) => []
@@ -241,7 +247,7 @@ fn Node.serve(edit self, from: NodeId, query: Query, now: Reading) -> List<Actio
 }
 
 fn Node.restart(edit self, now: Reading) -> List<Action> {
-  @held_queries.clear()
+  @held_queries = HeldQueries()
   @early_queries.clear()
   var actions = @pricer.resume()
   for id in @open_rounds.keys() { actions += @step_round(id, :restart, now) }

@@ -21,14 +21,16 @@ fn prepared_for(changes: [ChangeId]) -> Node {
 test "a held query is answered as soon as the last change in its way is decided" {
   var node = prepared_for([first, second])
   expect node.receive(2, :query(query), around(300)) == [:tell(:held(0, :undecided(first)))]
-  expect node.receive(1, :decision(first, :committed(110)), around(300)) == [
-    :tell(:applied(first, :committed(110))),
-    :tell(:held(0, :undecided(second))),
-    :send(1, :confirmation(first)),
-  ]
+  expect node.receive(1, :decision(first, :committed(110)), around(300))
+    == [:tell(:applied(first, :committed(110))), :send(1, :confirmation(first))]
 
   actions = node.receive(1, :decision(second, :aborted), around(300))
-  expect actions.has(:send(2, :answer(query, version)))
+  expect actions == [
+    :tell(:applied(second, :aborted)),
+    :tell(:released(0, second)),
+    :send(2, :answer(query, version)),
+    :send(1, :confirmation(second)),
+  ]
 }
 
 test "a crash loses held queries, but not votes" {

@@ -45,6 +45,7 @@ pub type Notice =
   | finished(ChangeId, Outcome)
   | applied(ChangeId, Outcome)  // This node's shard has heard the outcome.
   | held(PricingId, Hold)
+  | released(PricingId, ChangeId)  // That was the last undecided change in the read's way.
   | priced(PricingId, Bill)
 
 pub type Action = send(to: NodeId, Message) | set_timer(delay: Micros, Timer) | tell(Notice)

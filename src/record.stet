@@ -74,6 +74,7 @@ fn Record.add(edit self, turn: Turn, entry: Entry) {
     :told(:applied(id, outcome)) => @changes[id.number].applied[node] = (time, outcome)
     :asked(id) => @pricings[id].asked_at = time
     :told(:held(id, hold)) => _ = @pricings[id].holds.add(hold)
+    :told(:released(id, last)) => _ = @pricings[id].holds.add(:undecided(last))
     :told(:priced(id, bill)) => {
       @pricings[id].priced_at = time
       @pricings[id].bill = bill

@@ -93,3 +93,14 @@ test "a bad clock that only draws out a commit wait is seen" {
   expect record.changes[2].finished_at == 20_001_945
   expect record.out_of_bounds.get(0) == 19_998_787
 }
+
+test "a call is held by the first change in its way, and by the one that lets it go" {
+  record = played("""
+    at 10.0001s change second via plans: local rate 30
+    at 10.0002s change third via plans: local rate 40
+    """)
+
+  holds = record.pricings[0].holds.keys()
+  expect holds is [:undecided(first), :undecided(last)] and (first.number, last.number) == (1, 3)
+  expect record.cents(0) == 40
+}

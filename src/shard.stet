@@ -95,6 +95,12 @@ pub fn Shard.prepare(edit self, id: ChangeId, writes: Writes, now: Reading) -> M
   proposal
 }
 
+// The items that a change would write here, if it's undecided.
+pub fn Shard.items_awaiting(self, id: ChangeId) -> List<Text> {
+  prepared = @undecided.get(id) else return []
+  prepared.writes.keys()
+}
+
 // Applies a change's outcome, unless it already has.
 pub fn Shard.decide(edit self, id: ChangeId, outcome: Outcome) {
   require if outcome is :committed(timestamp) {
