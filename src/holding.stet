@@ -1,5 +1,6 @@
 // The queries that a shard can't answer until some changes are decided.
 import sorted { SortedMap }
+import ./pending { Pending }
 import ./protocol { PricingId, Query }
 import ./tariff { NodeId }
 import ./timing { Micros }
@@ -16,16 +17,21 @@ pub fn HeldQueries.add(edit self, from: NodeId, query: Query) {
   _ = line.put((query.timestamp, from, query.pricing), query)
 }
 
-// Takes out the item's queries whose timestamps are before the limit, or all if there's no limit.
-pub fn HeldQueries.take_before(edit self, name: Str, limit: Micros?) -> List<(NodeId, Query)> {
-  var taken = List<(NodeId, Query)>()
-  edit line = @by_item.get(name) else return taken
-  while line.first() is some(entry) {
-    (timestamp, from, _) = entry.key
-    if limit is some(end) and timestamp >= end { break }
-    taken.push((from, entry.value))
-    _ = line.pop_first()
+// Takes out the queries about these items that no undecided change could still alter.
+pub fn HeldQueries.take_cleared(
+  edit self,
+  names: [Text],
+  pending: Pending,
+) -> List<(NodeId, Query)> {
+  var cleared = List<(NodeId, Query)>()
+  for name in names {
+    edit line = @by_item.get(name) else continue
+    while line.first() is some(entry) and pending.in_way_of(name, entry.value.timestamp) is none {
+      (_, from, _) = entry.key
+      cleared.push((from, entry.value))
+      _ = line.pop_first()
+    }
   }
 
-  taken
+  cleared
 }

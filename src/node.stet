@@ -219,12 +219,8 @@ fn Node.apply(edit self, id: ChangeId, outcome: Outcome, now: Reading) -> List<A
   @shard.decide(id, outcome)
 
   var actions: List<Action> = [:tell(:applied(id, outcome))]
-  for name in names {
-    lowest_proposal = @shard.pending.first(name).map(((proposal, _)) => proposal)
-    for (from, query) in @held_queries.take_before(name, lowest_proposal) {
-      actions.push(:tell(:released(query.pricing, id)))
-      actions += @serve(from, query, now)
-    }
+  for (from, query) in @held_queries.take_cleared(names, @shard.pending) {
+    actions += [:tell(:released(query.pricing, id))] + @serve(from, query, now)
   }
 
   actions

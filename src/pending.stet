@@ -22,14 +22,20 @@ pub spec fn Pending.has(self, name: Str, change: Proposed) -> Bool {
   @by_item.get(name) is some(changes) and changes.has(change)
 }
 
-// Returns the item's change with the lowest proposal.
-pub fn Pending.first(self, name: Str) -> Proposed? {
-  claim if result is some(found) { @has(name, found) }
-  claim every other: Proposed {
-    if @has(name, other) { result is some(found) and found.0 <= other.0 }
+// Returns a change to the item that could land at or before the timestamp, if there's any. It's the
+// one with the lowest proposal.
+pub fn Pending.in_way_of(self, name: Str, timestamp: Micros) -> ChangeId? {
+  claim if result is some(id) {
+    any proposal: Micros { @has(name, (proposal, id)) and proposal <= timestamp }
   }
 
-  (try (try @by_item.get(name)).first()).key
+  claim every other: Proposed {
+    if @has(name, other) and other.0 <= timestamp { result is not none }
+  }
+
+  (proposal, id) = (try (try @by_item.get(name)).first()).key
+  prove @has(name, (proposal, id))
+  if proposal <= timestamp { id } else { none }
 }
 
 pub fn Pending.add(edit self, change: Proposed, writes: Writes) {
@@ -40,6 +46,15 @@ pub fn Pending.add(edit self, change: Proposed, writes: Writes) {
   }
 
   for name, _ in writes {
+    invariant every _, changes in @by_item { changes.is_valid() }
+    invariant every item: Text {
+      every other: Proposed {
+        @has(item, other)
+          == ((old self).has(item, other)
+            or (other == change and writes.has(item) and not _rest.has(item)))
+      }
+    }
+
     _ = @by_item.get_or_insert(name, SortedMap.new()).put(change, ())
   }
 }
@@ -53,6 +68,15 @@ pub fn Pending.remove(edit self, change: Proposed, writes: Writes) {
   }
 
   for name, _ in writes {
+    invariant every _, changes in @by_item { changes.is_valid() }
+    invariant every item: Text {
+      every other: Proposed {
+        @has(item, other)
+          == ((old self).has(item, other)
+            and not (other == change and writes.has(item) and not _rest.has(item)))
+      }
+    }
+
     if edit @by_item.get(name) is some(changes) { _ = changes.remove(change) }
   }
 }

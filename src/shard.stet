@@ -143,8 +143,10 @@ pub fn Shard.read(edit self, name: Str, timestamp: Micros, now: Reading) -> Read
 
   // The floor rises even if the read has to wait, so that newer changes can't hold it up too.
   @floor = max(@floor, timestamp)
-  if @pending.first(name) is some((proposal, id)) and proposal <= timestamp {
-    return :undecided(id)
+  if @pending.in_way_of(name, timestamp) is some(id) { return :undecided(id) }
+
+  prove every id, prepared in @undecided {
+    @pending.has(name, (prepared.proposal, id)) == prepared.writes.has(name)
   }
 
   :answer(version_at(@histories, name, timestamp))
