@@ -81,6 +81,12 @@ pub spec fn Shard.keeps_answers_of(self, earlier: Shard) -> Bool {
 pub fn Shard.prepare(edit self, id: ChangeId, writes: Writes, now: Reading) -> Micros {
   claim @proposals.get(id) == result
 
+  // A new proposal can't be before the true time, if the clock is good. It's later than the clock
+  // needs only to get past the floor, since that makes the commit wait longer.
+  claim if not (old @proposals).has(id) {
+    result >= now.latest and (result == now.latest or result == old @floor + 1)
+  }
+
   if @proposals.get(id) is some(earlier) { return earlier }
   proposal = max(now.latest, @floor + 1)
   @proposals[id] = proposal
