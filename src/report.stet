@@ -35,7 +35,12 @@ fn change_table(scenario: Scenario, record: Record) -> Text {
 }
 
 fn change_row(scenario: Scenario, name: Str, change: ChangeRecord) -> List<Text> {
-  timestamp = change.timestamp().map(in_ms) else "aborted"
+  outcome = change.outcome else panic("a coordinator ends every change that it begins")
+  timestamp = match outcome {
+    :committed(time) => in_ms(time)
+    :aborted => "aborted"
+  }
+
   wait = change.stamped_at.map(stamped => in_ms(change.finished_at - stamped)) else "-"
   proposals = change.proposals.map((shard, time) => "{scenario.shards[shard].name} {in_ms(time)}")
   [
