@@ -4,6 +4,7 @@
 - **Must a read repeat even when a clock is out of its bounds?** The spec says "always", so here it must. A shard saves the highest timestamp that it has answered for, and puts later changes above it.
 - **What is a tariff?** The spec doesn't say. Here a price is cents per minute, and a plan names a price, some free seconds and a billing step. A call is priced whole by the tariff at its start, and rounded once, to the nearest cent, with a half going up.
 - **May two overlapping changes get the same timestamp?** Here they may. A change only writes, so changes take no locks and never refuse each other. In a tie, the one further down the scenario wins, on every shard.
+- **Should a commit wait be cut short when the clock is set?** Here it isn't, since a coordinator reads its clock again only when its timer fires. With good clocks that can add up to about 10 ms, which is more than the spec's "just long enough". If the clock had jumped back an hour, the change and the reads behind it wait that hour, though the clock is right again within 10 s. The alternative is to tell a node whenever its clock is set.
 
 ## Rules that must always hold
 1. While clocks stay within their bounds, a change begun after another finished gets a larger timestamp.
@@ -17,8 +18,7 @@
 - A change is aborted if a vote is still missing after 3.15 s, or if its coordinator crashes before the votes are in. Nothing tries it again.
 - Shards have no replicas, so a read that waits for a change waits as long as its coordinator is down. Every crash ends in a restart.
 - A crash loses a node's timers, the reads that it was holding and the packets that reach it while it's down. A change or a call that's handed to it meanwhile begins when it's back.
-- A request is repeated after 50 ms, and then at doubling pauses of up to a minute. A node's messages to itself arrive at once.
-- A coordinator reads its clock again only when its timer fires. If the clock is set during a commit wait, the wait isn't cut short.
+- A request is repeated after 50 ms, and then at doubling pauses of up to a minute. A node's messages to itself take no time, but come after the scenario's other events of that microsecond.
 - A call's timestamp is its `started` time, which is its line's time by default. It can't be priced before that.
 - A call whose plan or price didn't exist yet has no amount, and shows `-`. One that's held by `(clock)` reached a shard whose clock said that it hadn't started yet, and which had no read or commit that late.
 - `held by` needn't name every change in a call's way. It names the one with the lowest proposal each time that a shard is asked, and the one whose outcome lets the read go.

@@ -62,6 +62,8 @@ Whatever the clocks say:
 
 These are proved of single functions:
 - A bill's amount is the nearest whole cent to its call's billed time, under the plan and the price on the bill.
+- A shard proposes its clock's latest time, or else just past the last timestamp that it has promised to stay above. That it promises no more than its reads and commits need is only tested.
+- A shard answers a read at once if the answer can no longer change, whatever its clock says.
 - A timestamp is no higher than the votes and the coordinator's clock at the start require, and a commit wait's timer is set for exactly the time that the clock says is left.
 
 ## Where the proofs stop
@@ -71,6 +73,7 @@ These are proved of single functions:
 
 ## What's only tested or checked
 - Tested on random runs: that every change and call finishes once, and that each participant hears the outcome. The runs are compared with the audit and with a plain model, and every write is read back.
-- Tested on examples: the parser, what's printed, what a shard proposes, and that the simulator's losses, repeats, delays and outages really happen.
+- Also tested on random cases: that a held read is answered as soon as the last change in its way is decided, that the trace accounts for every message and commit wait, and that a time is read exactly or refused.
+- Tested on examples: the parser, what's printed, the speed of large runs, and that the simulator's losses, repeats, delays and outages really happen.
 - The audit is tested on forged runs at the edge of each rule, and its check of the order against one that compares every pair. It sees a shard's versions only through the calls that a scenario prices.
 - Checked on every step, with a panic if false: a change begins only once and on its own coordinator, a message comes from the node that may send it, and a shard is only told to commit what it voted for, at or above its proposal.
