@@ -1,10 +1,7 @@
 # Notes
 
 ## Open questions about the spec
-- **Must a read repeat even when a clock is out of its bounds?** The spec says "always", so here it must. A shard saves the highest timestamp that it has answered for, and puts later changes above it.
-- **What is a tariff?** The spec doesn't say. Here a price is cents per minute, and a plan names a price, some free seconds and a billing step. A call is priced whole by the tariff at its start, and rounded once, to the nearest cent, with a half going up.
-- **May two overlapping changes get the same timestamp?** Here they may. A change only writes, so changes take no locks and never refuse each other. In a tie, the one further down the scenario wins, on every shard.
-- **Should a commit wait be cut short when the clock is set?** Here it isn't, since a coordinator reads its clock again only when its timer fires. With good clocks that can add up to about 10 ms, which is more than the spec's "just long enough". If the clock had jumped back an hour, the change and the reads behind it wait that hour, though the clock is right again within 10 s. The alternative is to tell a node whenever its clock is set.
+- **Should a small jump forward end a commit wait sooner?** A clock can jump by less than its doubt and stay within its bounds, so rule 7 says that it should. But a node isn't told of a jump. Here it isn't told of these either, so the change is announced late by up to the size of the jump.
 
 ## Rules that must always hold
 1. While clocks stay within their bounds, a change begun after another finished gets a larger timestamp.
@@ -13,9 +10,15 @@
 4. A read at a given timestamp always returns the same tariff, whatever crashes and whatever the clocks say. It sees every change to its item that commits at or before that timestamp, so it waits for any undecided one that could.
 5. A call is priced by the tariff in force at its start, so pricing it again gives the same whole-cent amount.
 6. A change takes effect with all of its writes on all of its shards, at one timestamp, or on none.
+7. While clocks stay within their bounds, a coordinator that has chosen a timestamp and stays up announces the change within a microsecond of its clock next saying that the timestamp has passed.
+8. No change is announced before its coordinator's clock says so, or announced twice, however often the clock is set.
 
 ## Other rules
-- A change is aborted if a vote is still missing after 3.15 s, or if its coordinator crashes before the votes are in. Nothing tries it again.
+- A price is cents per minute, and a plan names a price, some free seconds and a billing step. A call is priced whole by the tariff at its start, and rounded once, to the nearest cent, with a half going up.
+- Overlapping changes may get the same timestamp, and never refuse each other. In a tie, the one further down the scenario wins, on every shard.
+- When a node's clock is set, each wait on that clock goes by the new reading. A change whose timestamp has surely passed is announced in that microsecond. A read held by `(clock)` whose timestamp may have come is served, though an undecided change can still hold it. Any other waits for what the clock now says is left, which may be longer than before.
+- A node looks at a setting after the scenario's lines of that microsecond, even if it's isolated. One that's down looks when it restarts. A node isn't told of a jump.
+- A change is aborted if a vote is still missing after 3.15 s, or if its coordinator crashes before the votes are in. Nothing tries it again. An abort breaks no rule, so it doesn't change the exit code.
 - Shards have no replicas, so a read that waits for a change waits as long as its coordinator is down. Every crash ends in a restart.
 - A crash loses a node's timers, the reads that it was holding and the packets that reach it while it's down. A change or a call that's handed to it meanwhile begins when it's back.
 - A request is repeated after 50 ms, and then at doubling pauses of up to a minute. A node's messages to itself take no time, but come after the scenario's other events of that microsecond.
@@ -24,7 +27,7 @@
 - `held by` needn't name every change in a call's way. It names the one with the lowest proposal each time that a shard is asked, and the one whose outcome lets the read go.
 - Writing a plan replaces all of it. By default it has no free seconds, and a step of one second.
 - A change counts as begun after another finished if that's the order in the trace, even within one microsecond.
-- The trace leaves out a timer that finds nothing left to do.
+- The trace leaves out a timer that finds nothing left to do, and a setting that changes nothing.
 - Events at the same time happen in the order of their lines. `clock` and `network` lines apply to the whole run, wherever they are.
 - A time with a part of a microsecond is refused. Digits finer than a nanosecond are ignored.
 - So that sums fit, a time is at most 365 days, and so are all the jumps together. A count of seconds is at most a billion, a rate is at most a million cents with three places, and drift is at most 100,000 parts per million. Loss and repeats are at most 99 percent.
