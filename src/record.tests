@@ -104,3 +104,75 @@ test "a call is held by the first change in its way, and by the one that lets it
   expect holds is [:undecided(first), :undecided(last)] and (first.number, last.number) == (1, 3)
   expect record.cents(0) == 40
 }
+
+// Clocks are set every 10s, and these runs have a wait under way then.
+fn across_a_setting(lines: Str) -> Record {
+  launched = """
+    shard p holds plans basic
+    shard h holds prices local
+    shard c holds prices spare
+    at 0s change launch via p: basic price local; local rate 10
+    """
+
+  Record.of_run(parser.parse("{launched}\n{lines}"), 1)
+}
+
+test "a commit wait ends when a clock that fell back is set, after that microsecond's lines" {
+  (line, finished) = each(
+    ("", 10_000_000),
+    ("at 10s jump c by -1h", 20_000_000),
+    ("at 10s crash c for 2s", 12_000_000),
+    ("at 9s crash c for 1s", 10_000_000),
+    ("at 3s crash c for 1s", 10_000_000),
+    ("at 3s jump c by 1h", 10_000_000),  // A node isn't told of a jump.
+  )
+
+  record = across_a_setting("""
+    at 1s change rise via c: local rate 12
+    at 1003ms jump c by -1h
+    at 2s call ann via p: plan basic seconds 60
+    at 20s reprice ann via p
+    {line}
+    """)
+
+  expect record.changes[1].timestamp() == 1_005_501 and record.changes[1].finished_at == finished
+  expect record.pricings[0].priced_at == finished + 2000
+  expect record.cents(0) == 12 and record.cents(1) == 12
+}
+
+test "a good clock has less doubt once it's set, even on a node that's cut off" {
+  line = each("", "at 9s isolate h for 2s")
+  record = across_a_setting("at 9999ms change rise via h: local rate 12\n{line}")
+  expect record.changes[1].finished_at == 10_012_008
+}
+
+test "a setting that puts the clock back draws out a commit wait" {
+  record = across_a_setting("at 9s jump c by 2s\nat 9999ms change ahead via c: spare rate 1")
+  expect record.changes[1].timestamp() == 12_008_000 and record.changes[1].finished_at == 12_013_008
+}
+
+test "a wait of two years ends just before, at or just after its last setting" {
+  lines = List.filled_by(12, i => "at {9988 + i}ms change y{i} via c: spare rate {i}\n")
+  record = across_a_setting("clock c doubt 365d\n" + lines.join(""))
+  expect record.changes[1..].map(change => change.finished_at - 63_072_010_000_000)
+    == [-2006, -1004, -4, 0, 0, 0, 0, 0, 1000, 2002, 3002, 4004]
+}
+
+const held_by_the_clock = "at 1s jump h by -1h\nat 2s call ann via p: plan basic seconds 60"
+
+test "a read that's held by the clock is served when the clock is set" {
+  record = across_a_setting(held_by_the_clock)
+  expect record.pricings[0].holds.keys() == [:too_early]
+  expect record.pricings[0].priced_at == 10_001_000 and record.cents(0) == 10
+}
+
+test "an undecided change can still hold that read" {
+  record = across_a_setting("""
+    at 900ms change rise via c: local rate 12
+    at 903ms crash c for 11s
+    {held_by_the_clock}
+    """)
+
+  expect record.pricings[0].holds.keys() is [:too_early, :undecided(_)]
+  expect record.pricings[0].priced_at == 11_905_000 and record.cents(0) == 12
+}
