@@ -1,4 +1,5 @@
 // A run's rules would also hold if its faults never happened, so these tests see that they do.
+import ./drift { allowed_drift, sync_period }
 import ./parser
 
 const shards = "shard a holds plans basic\nshard b holds prices local\n"
@@ -65,4 +66,102 @@ test "requests to a node that's down begin in order when it's back" {
   asked = played(calls(3, "b") + "at 0s crash b for 2s").filter(entry => entry.what is :asked(_))
   expect asked.map(entry => (entry.time, entry.what))
     == [(2_000_000, :asked(0)), (2_000_000, :asked(1)), (2_000_000, :asked(2))]
+}
+
+// The rest are about waits on a clock. Their lengths go from nothing to several settings.
+fn any_length(edit rng: random.Rng) -> Micros {
+  rng.between(0, [0, 3, 20_000, 3 * sync_period][rng.below(4)])
+}
+
+fn any_shift(edit rng: random.Rng) -> Micros { any_length(edit rng) * [-1, 1][rng.below(2)] }
+
+// Changes, calls and faults, many of them at or near a setting. No clock gains on the true time by
+// more than its doubt grows. The plan is never written, so each call is just one read, on `a`.
+fn around_settings(seed: Int) -> Scenario {
+  var rng = random.new(seed), text = shards + "network delay {rng.below(2)}ms\n"
+  for node in ["a", "b"] {
+    text += "clock {node} doubt {any_length(edit rng)}us offset {any_shift(edit rng)}us"
+    text += " drift {rng.between(-2 * allowed_drift, allowed_drift)}\n"
+  }
+
+  for i in 0..20 {
+    node = ["a", "b"][rng.below(2)]
+    event = match rng.below(10) {
+      0 => "crash {node} for {any_length(edit rng)}us"
+      1 => "isolate {node} for {any_length(edit rng)}us"
+      2..=4 => "jump {node} by {any_shift(edit rng)}us"
+      5..=7 => "change c{i} via {node}: local rate 1"
+      else => "call c{i} via {node}: plan basic seconds 1"
+    }
+
+    text += "at {rng.between(3, 6) * sync_period + any_shift(edit rng)}us {event}\n"
+  }
+
+  parser.parse(text)
+}
+
+// What a clock says once the scenario's lines of that microsecond have been played.
+fn reading_at(scene: Scenario, node: NodeId, time: Micros) -> Reading {
+  var clock = copy scene.shards[node].clock
+  for (at, event) in scene.events.sorted_by(line => line.0) {
+    if at <= time and event is :jump(jumper, amount) and jumper == node { clock.jump(at, amount) }
+  }
+
+  clock.reading(time)
+}
+
+// A slow model of a wait. It looks at every setting, and after the time that was said to be left.
+fn end_of_wait(scene: Scenario, start: Entry, left: fn(Reading) -> Micros) -> Micros {
+  var time = start.time
+  loop {
+    rest = left(reading_at(scene, start.node, time))
+    if rest <= 0 { return time }
+    time += min(rest, sync_period - time % sync_period)
+  }
+}
+
+test "each change is announced once, just when a node that looked at every setting would" (
+  seed: Int,
+) {
+  scene = around_settings(seed)
+  var timestamps = Map<ChangeId, Micros>(), ends = Map<ChangeId, Micros>()
+  run(scene, seed, entry => match entry.what {
+    :told(:stamped(id, timestamp)) => {
+      timestamps[id] = timestamp
+      ends[id] = end_of_wait(scene, entry, now => timestamp + 1 - now.earliest)
+    }
+    :crashed => {
+      expect ends.all((_, end) => end >= entry.time)
+      ends.retain((id, _) => id.coordinator != entry.node)
+    }
+    :restarted => for id, timestamp in timestamps {
+      if id.coordinator != entry.node { continue }
+      ends[id] = end_of_wait(scene, entry, now => timestamp + 1 - now.earliest)
+    }
+    :told(:finished(id, :committed(timestamp))) => {
+      expect timestamps.swap_remove(id) == timestamp and timestamp < entry.reading.earliest
+      expect ends.swap_remove(id) == entry.time
+    }
+    else => {}
+  })
+
+  expect timestamps.is_empty()
+}
+
+test "no read is held by the clock longer than by a node that looked at every setting" (seed: Int) {
+  var scene = around_settings(seed), ends = Map<PricingId, Micros>()
+  scene.network.delay = 0  // So an answer arrives, or is missed, when it's sent.
+  run(scene, seed, entry => {
+    expect ends.all((_, end) => end >= entry.time)
+    match entry.what {
+      :told(:held(id, :too_early)) if not ends.has(id) =>
+        ends[id] = end_of_wait(scene, entry, now => scene.pricings[id].call.started - now.latest)
+      :received(_, :answer(query, _)) | :missed(_, :answer(query, _)) =>
+        _ = ends.swap_remove(query.pricing)
+      :crashed if entry.node == 0 => ends.clear()
+      else => {}
+    }
+  })
+
+  expect ends.is_empty()
 }
