@@ -3,6 +3,8 @@ import ./timing { Micros, Reading, millisecond, second }
 
 pub const sync_period = 10 * second
 
+pub fn next_setting(now: Micros) -> Micros { now - now.floor_mod(sync_period) + sync_period }
+
 // The fastest drift that a clock's bounds allow for, in parts per million.
 pub const allowed_drift = 500
 
@@ -36,12 +38,17 @@ pub fn DriftingClock.reading(self, now: Micros) -> Reading {
   Reading { earliest: shown - doubt, latest: shown + doubt }
 }
 
+// What the clock says when it has just been set, less the true time.
+pub fn DriftingClock.range_when_set(self) -> Reading {
+  Reading { earliest: @offset - @doubt, latest: @offset + @doubt }
+}
+
 // Moves the clock without its knowing, until it's next set.
 pub fn DriftingClock.jump(edit self, now: Micros, amount: Micros) {
   @jumped = @jump_error(now) + amount
-  @jump_ends = now - now % sync_period + sync_period
+  @jump_ends = next_setting(now)
 }
 
-fn DriftingClock.jump_error(self, now: Micros) -> Micros {
+pub fn DriftingClock.jump_error(self, now: Micros) -> Micros {
   if now < @jump_ends { @jumped } else { 0 }
 }

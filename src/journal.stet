@@ -18,6 +18,7 @@ fn happening(scenario: Scenario, what: Happening) -> Text {
     :received(from, sent) => "hears from {scenario.shards[from].name}: {message(scenario, sent)}"
     :missed(from, sent) => "misses from {scenario.shards[from].name}: {message(scenario, sent)}"
     :woke(timer) => waking(scenario, timer)
+    :clock_set(timer) => "has its clock set, and {waking(scenario, timer)}"
     :told(told) => notice(scenario, told)
     :crashed => "crashes"
     :restarted => "restarts"

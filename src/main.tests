@@ -88,6 +88,16 @@ test "a trace shows a read waiting through a crash" with scenarios {
   })
 }
 
+test "a trace shows the setting that ends a wait" with scenarios {
+  input = "shard a holds prices local\nat 1s change x via a: local rate 1\nat 1001ms jump a by -1h"
+  with_tool(() => {
+    expect run_command("trace -", input: input).stdout.contains("""
+      10000.000  [9996.000, 10004.000]  a has its clock set, and checks whether the timestamp of x has passed
+      10000.000  [9996.000, 10004.000]  a announces that x is committed at 1004.500
+      """)
+  })
+}
+
 test "an invented scenario plays the same way for one seed, and not for another" with scenarios {
   with_tool(() => {
     input = run_command("invent --events 10").stdout

@@ -28,7 +28,12 @@ pub type Node {
   claim every method { @shard.keeps_answers_of(old @shard) }
 
 // What makes a node act, other than a message. A crash loses the node's timers.
-pub type Prompt = begin(Change) | price(PricingId, Call) | timer(Timer) | restart
+pub type Prompt =
+  | begin(Change)
+  | price(PricingId, Call)
+  | timer(Timer)
+  | clock_set(Timer)  // A setting has made this timer's length wrong, so it won't fire.
+  | restart
 
 pub fn Node.new() -> Node { Node {} }
 
@@ -142,13 +147,19 @@ pub fn Node.handle(edit self, prompt: Prompt, now: Reading) -> List<Action> {
     :begin(change) => @begin(change, now)
     :price(pricing, call) => @pricer.start(pricing, call)
     :timer(:votes_due(id, pause)) => @step_round(id, :votes_due(pause), now)
-    :timer(:commit_wait(id)) => @step_round(id, :commit_wait_over, now)
+    :timer(:commit_wait(id)) | :clock_set(:commit_wait(id)) =>
+      @step_round(id, :commit_wait_over, now)
     :timer(:confirmations_due(id, pause)) => @step_round(id, :confirmations_due(pause), now)
     :timer(:answer_due(query, pause)) => @pricer.ask_again(query, pause)
     :timer(:early_query(from, query)) => {
       _ = @early_queries.swap_remove((from, query))
       @serve(from, query, now)
     }
+    :clock_set(:early_query(from, query)) => {
+      is_still_held = @early_queries.swap_remove((from, query))
+      if is_still_held { @serve(from, query, now) } else { [] }
+    }
+    :clock_set(_) => panic("a pause doesn't depend on the clock")
     :restart => @restart(now)
   }
 }
@@ -227,7 +238,9 @@ fn Node.apply(edit self, id: ChangeId, outcome: Outcome, now: Reading) -> List<A
 }
 
 fn Node.serve(edit self, from: NodeId, query: Query, now: Reading) -> List<Action> {
-  match @shard.read(query.item.name, query.timestamp, now) {
+  found = @shard.read(query.item.name, query.timestamp, now)
+  if found is not :too_early { _ = @early_queries.swap_remove((from, query)) }
+  match found {
     :answer(version) => [:send(from, :answer(query, version))]
     :undecided(id) => {
       @held_queries.add(from, query)

@@ -3,7 +3,7 @@ import ./bill { Bill }
 import ./change { ChangeId, Outcome, Writes }
 import ./history { Version }
 import ./tariff { Item, NodeId }
-import ./timing { Micros, millisecond, second }
+import ./timing { Edge, Micros, millisecond, second }
 
 // Each time that a call is priced has its own number.
 pub type PricingId = Size
@@ -35,6 +35,15 @@ pub type Timer =
   | confirmations_due(ChangeId, pause: Micros)
   | answer_due(Query, pause: Micros)
   | early_query(from: NodeId, Query)
+
+// The edge of the clock's range that the timer waits on, or none if it only measures a pause.
+pub fn Timer.edge(self) -> Edge? {
+  match self {
+    :commit_wait(_) => :earliest
+    :early_query(_, _) => :latest
+    :votes_due(_, _) | :confirmations_due(_, _) | :answer_due(_, _) => none
+  }
+}
 
 // Why a shard can't answer a query yet.
 pub type Hold = undecided(ChangeId) | too_early

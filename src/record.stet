@@ -79,7 +79,7 @@ fn Record.add(edit self, turn: Turn, entry: Entry) {
       @pricings[id].priced_at = time
       @pricings[id].bill = bill
     }
-    :received(_, _) | :missed(_, _) | :woke(_) => {}
+    :received(_, _) | :missed(_, _) | :woke(_) | :clock_set(_) => {}
     :crashed | :restarted | :isolated(_) | :jumped(_) => {}
   }
 }

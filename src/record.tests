@@ -82,7 +82,7 @@ test "nor does it hold a repeat of a query that was answered at once" {
 }
 
 // The clock on `plans` is out of its bounds from 18s until it's set at 20s. Its timer fires just
-// before that, and it then has to wait some more.
+// before that, and it then has to wait for the setting.
 test "a bad clock that only draws out a commit wait is seen" {
   record = played("""
     clock plans drift -1000
@@ -90,7 +90,7 @@ test "a bad clock that only draws out a commit wait is seen" {
     at 17.891s change cut via plans: local rate 1
     """)
 
-  expect record.changes[2].finished_at == 20_001_945
+  expect record.changes[2].finished_at == 20_000_000
   expect record.out_of_bounds.get(0) == 19_998_787
 }
 
@@ -149,6 +149,16 @@ test "a good clock has less doubt once it's set, even on a node that's cut off" 
 test "a setting that puts the clock back draws out a commit wait" {
   record = across_a_setting("at 9s jump c by 2s\nat 9999ms change ahead via c: spare rate 1")
   expect record.changes[1].timestamp() == 12_008_000 and record.changes[1].finished_at == 12_013_008
+}
+
+test "a wait that one setting drew out ends at the next, though its first timer was right" {
+  record = across_a_setting("""
+    clock c doubt 6s
+    at 0s change slow via c: spare rate 1
+    at 10s jump c by -1h
+    """)
+
+  expect record.changes[1].finished_at == 20_000_000
 }
 
 test "a wait of two years ends just before, at or just after its last setting" {

@@ -1,8 +1,9 @@
 // Plays a scenario on a cluster, with simulated clocks, crashes and network.
 import random
+import ./alarms { Alarm, Alarms, due_once_set }
 import ./change { ChangeId }
 import ./cluster { Cluster, Effects, Packet, PacketId }
-import ./drift { DriftingClock }
+import ./drift { DriftingClock, next_setting, sync_period }
 import ./node { Prompt }
 import ./protocol { Message, Notice, PricingId, Timer }
 import ./scenario { Event, Network, Percent, Scenario }
@@ -18,6 +19,7 @@ pub type Happening =
   | received(from: NodeId, Message)
   | missed(from: NodeId, Message)
   | woke(Timer)
+  | clock_set(Timer)
   | told(Notice)
   | crashed
   | restarted
@@ -30,11 +32,13 @@ type Task =
   | arrive(PacketId, is_repeat: Bool)
   | fire(NodeId, crashes: Int, Timer)
   | restart(NodeId, crashes: Int)
+  | set_clock(NodeId)
 
 data Scheduled { time: Micros, order: Int, task: Task }
 
 type Machine {
   clock: DriftingClock,
+  alarms: Alarms = Alarms(),
   crashes: Int = 0,
   down_until: Micros? = none,
   isolated_until: Micros = 0,
@@ -48,6 +52,7 @@ type Simulation {
   rng: random.Rng,
   agenda: Heap<Scheduled> = Heap(),
   scheduled_count: Int = 0,
+  settings: Set<(NodeId, Micros)> = Set(),  // Those on the agenda. The rest change nothing.
   entries: List<Entry> = [],
 }
 
@@ -72,8 +77,13 @@ pub fn run<E>(scenario: Scenario, seed: Int, observe: fn(Entry) fails E) {
 fn is_sooner(a: Scheduled, b: Scheduled) -> Bool { (a.time, a.order) < (b.time, b.order) }
 
 fn Simulation.schedule(edit self, delay: Micros, take task: Task) {
-  @agenda.push(Scheduled { time: @cluster.now + delay, order: @scheduled_count, task }, is_sooner)
+  order = @next_order()
+  @agenda.push(Scheduled { time: @cluster.now + delay, order, task }, is_sooner)
+}
+
+fn Simulation.next_order(edit self) -> Int {
   @scheduled_count += 1
+  @scheduled_count
 }
 
 fn Simulation.perform(edit self, task: Task, scenario: Scenario) {
@@ -83,6 +93,7 @@ fn Simulation.perform(edit self, task: Task, scenario: Scenario) {
     :fire(node, crashes, _) | :restart(node, crashes) if crashes < @machines[node].crashes => {}
     :fire(node, _, timer) => @prompt(node, :timer(timer))
     :restart(node, _) => @restart(node)
+    :set_clock(node) => @set_clock(node)
   }
 }
 
@@ -98,10 +109,18 @@ fn Simulation.play(edit self, event: Event, scenario: Scenario) {
       @machines[node].isolated_until = max(@machines[node].isolated_until, @cluster.now + length)
       @note(node, :isolated(length))
     }
-    :jump(node, amount) => {
-      @machines[node].clock.jump(@cluster.now, amount)
-      @note(node, :jumped(amount))
-    }
+    :jump(node, amount) => @jump(node, amount)
+  }
+}
+
+fn Simulation.jump(edit self, node: NodeId, amount: Micros) {
+  @machines[node].clock.jump(@cluster.now, amount)
+  @note(node, :jumped(amount))
+
+  // A jump in the microsecond of a setting is part of the new reading, until the next undoes it.
+  if @cluster.now % sync_period == 0 {
+    @schedule_setting(node, @cluster.now)
+    @schedule_setting(node, next_setting(@cluster.now))
   }
 }
 
@@ -109,6 +128,7 @@ fn Simulation.crash(edit self, node: NodeId, length: Micros) {
   until = max(@machines[node].down_until else @cluster.now, @cluster.now + length)
   @machines[node].down_until = until
   @machines[node].crashes += 1
+  @machines[node].alarms = Alarms()
   @schedule(until - @cluster.now, :restart(node, @machines[node].crashes))
   @note(node, :crashed)
 }
@@ -126,8 +146,10 @@ fn Simulation.prompt(edit self, node: NodeId, take prompt: Prompt) {
     :begin(change) => @note(node, :begun(change.id))
     :price(id, _) => @note(node, :asked(id))
     :restart => @note(node, :restarted)
-    :timer(_) if effects == Effects {} => {}  // What it was waiting for has already come.
+    // What it was waiting for has already come.
+    :timer(_) | :clock_set(_) if effects == Effects {} => {}
     :timer(timer) => @note(node, :woke(timer))
+    :clock_set(timer) => @note(node, :clock_set(timer))
   }
 
   @follow(node, effects)
@@ -149,10 +171,7 @@ fn Simulation.arrive(edit self, id: PacketId, is_repeat: Bool) {
 
 fn Simulation.follow(edit self, node: NodeId, effects: Effects) {
   for notice in effects.notices { @note(node, :told(notice)) }
-  for (delay, timer) in effects.timers {
-    @schedule(delay, :fire(node, @machines[node].crashes, timer))
-  }
-
+  for (delay, timer) in effects.timers { @start_timer(node, delay, timer) }
   for id in effects.sent {
     packet = @cluster.in_flight[id]
     if packet.to == node {
@@ -161,6 +180,40 @@ fn Simulation.follow(edit self, node: NodeId, effects: Effects) {
       @lose(id, packet)
     } else {
       @transmit(id, is_repeat: false)
+    }
+  }
+}
+
+fn Simulation.start_timer(edit self, node: NodeId, delay: Micros, timer: Timer) {
+  edge = timer.edge() else return @schedule(delay, :fire(node, @machines[node].crashes, timer))
+  order = @next_order()
+  moved = due_once_set(@machines[node].clock, edge, @cluster.now, delay)
+  @arm(node, Alarm { timer, order, due: @cluster.now + delay, due_once_set: moved })
+}
+
+// An alarm goes on the agenda only once no setting can move it.
+fn Simulation.arm(edit self, node: NodeId, alarm: Alarm) {
+  if alarm.due <= next_setting(@cluster.now) {
+    task = Task.fire(node, @machines[node].crashes, alarm.timer)
+    @agenda.push(Scheduled { time: alarm.due, order: alarm.order, task }, is_sooner)
+  } else {
+    setting = @machines[node].alarms.add(alarm, @cluster.now)
+    @schedule_setting(node, setting)
+  }
+}
+
+fn Simulation.schedule_setting(edit self, node: NodeId, time: Micros) {
+  if @settings.add((node, time)) { @schedule(time - @cluster.now, :set_clock(node)) }
+}
+
+fn Simulation.set_clock(edit self, node: NodeId) {
+  (clock, now) = (@machines[node].clock, @cluster.now)
+  @settings.swap_remove((node, now))
+  for alarm in @machines[node].alarms.take_near(clock, now) {
+    if alarm.due == max(now, alarm.due_once_set - clock.jump_error(now)) {
+      @arm(node, alarm)
+    } else {
+      @prompt(node, :clock_set(alarm.timer))
     }
   }
 }

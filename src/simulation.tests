@@ -68,6 +68,21 @@ test "requests to a node that's down begin in order when it's back" {
     == [(2_000_000, :asked(0)), (2_000_000, :asked(1)), (2_000_000, :asked(2))]
 }
 
+fn settings_seen(lines: Str) -> List<Micros> {
+  played(lines).filter(entry => entry.what is :clock_set(_)).map(entry => entry.time)
+}
+
+test "a long wait hears only of its last setting, and of that only if it moves the end" {
+  (begun, seen) = each(("0s", List<Micros>()), ("1s", [63_072_000_000_000]))
+  expect settings_seen("clock b doubt 365d\nat {begun} change x via b: local rate 1") == seen
+}
+
+test "a setting leaves alone a read that a repeat has already got past the clock" {
+  held = calls(1, "b") + "at 0s jump a by -1h\n"
+  expect settings_seen(held) == [sync_period]
+  expect settings_seen(held + "at 2s jump a by 1h") == []
+}
+
 // The rest are about waits on a clock. Their lengths go from nothing to several settings.
 fn any_length(edit rng: random.Rng) -> Micros {
   rng.between(0, [0, 3, 20_000, 3 * sync_period][rng.below(4)])

@@ -10,6 +10,15 @@ pub const second = 1_000_000
 // What a clock says: the true time is somewhere from `earliest` to `latest`.
 pub data Reading { earliest: Micros, latest: Micros } where earliest <= latest
 
+pub type Edge = earliest | latest
+
+pub fn Reading.at(self, edge: Edge) -> Micros {
+  match edge {
+    :earliest => @earliest
+    :latest => @latest
+  }
+}
+
 // Whether the clock was within its bounds, if it gave this reading at this true time.
 pub fn Reading.contains(self, time: Micros) -> Bool { @earliest <= time <= @latest }
 

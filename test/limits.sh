@@ -66,3 +66,14 @@ test "$(grep -c ' p40000@bulk40000  *60  *2$' out)" = 40000
 } > bursts
 timeout 60 "$PROGRAM" run bursts > out
 test "$(grep -c 'local@c20000 ' out)" = 20000
+
+# Each wait outlasts six million settings, and begins just after one at which the clock jumps. This
+# would take minutes if those settings looked at every wait, and far longer if all of them did.
+{
+  shards
+  echo 'clock b doubt 365d'
+  seq 40000 | sed 's/.*/at &1s change c& via b: local rate &/'
+  seq 40000 | sed 's/.*/at &0s jump b by &us/'
+} > patient
+timeout 60 "$PROGRAM" run patient > out
+grep -q '^c40000 .* 63472001041.022 ' out

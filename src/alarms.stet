@@ -1,0 +1,45 @@
+// A timer that waits for a clock to say something has to go by each new setting of that clock.
+// Every setting leaves a clock off by the same amount, so however many a wait outlasts, it only
+// needs to hear of the last.
+import ./drift { DriftingClock, next_setting, sync_period }
+import ./protocol { Timer }
+import ./timing { Edge, Micros }
+
+pub data Alarm {
+  timer: Timer,
+  order: Int,            // Its place among the tasks of its microsecond.
+  due: Micros,           // When its wait ends, by the reading that it was begun with.
+  due_once_set: Micros,  // When its wait ends, by the reading at any setting that has no jump.
+}
+
+// Where a setting would move the end of a wait that began now, and is for this edge of the clock.
+pub fn due_once_set(clock: DriftingClock, edge: Edge, now: Micros, delay: Micros) -> Micros {
+  require now >= 0
+
+  clock.reading(now).at(edge) + delay - clock.range_when_set().at(edge)
+}
+
+// One clock's alarms that aren't due until after its next setting.
+pub type Alarms { heap: Heap<Alarm> = Heap() }
+
+pub fn Alarms.new() -> Alarms { Alarms {} }
+
+// Returns the setting that the alarm has to hear of, unless the clock jumps just as it's set.
+pub fn Alarms.add(edit self, alarm: Alarm, now: Micros) -> Micros {
+  @heap.push(alarm, is_sooner)
+  max(next_setting(now), next_setting(alarm.due_once_set) - sync_period)
+}
+
+// Takes out the alarms that may ring before the next setting, by a clock that has just been set.
+pub fn Alarms.take_near(edit self, clock: DriftingClock, now: Micros) -> List<Alarm> {
+  horizon = next_setting(now) + clock.jump_error(now)
+  var near = List<Alarm>()
+  while @heap.peek() is some(alarm) and alarm.due_once_set < horizon {
+    near.push(alarm)
+    @heap.pop(is_sooner)
+  }
+
+  near
+}
+
+fn is_sooner(a: Alarm, b: Alarm) -> Bool { (a.due_once_set, a.order) < (b.due_once_set, b.order) }
