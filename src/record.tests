@@ -186,3 +186,14 @@ test "an undecided change can still hold that read" {
   expect record.pricings[0].holds.keys() is [:too_early, :undecided(_)]
   expect record.pricings[0].priced_at == 11_905_000 and record.cents(0) == 12
 }
+
+// The clock says that the timestamp has passed well before a timer of the wait's length would fire.
+test "a commit wait keeps up with a fast clock that's within its bounds" {
+  record = across_a_setting("clock c doubt 2s drift 100000\nat 1s change x via c: spare rate 1")
+  expect record.out_of_bounds.is_empty() and record.changes[1].finished_at == 4_638_929
+}
+
+test "a fast clock that's out of its bounds doesn't hurry a commit wait" {
+  record = across_a_setting("clock c drift 100000\nat 1s change x via c: spare rate 1")
+  expect record.out_of_bounds.has(2) and record.changes[1].finished_at == 1_009_001
+}
