@@ -1,5 +1,5 @@
 // A run's rules would also hold if its faults never happened, so these tests see that they do.
-import ./drift { allowed_drift, sync_period }
+import ./drift { Drift, allowed_drift, sync_period }
 import ./parser
 
 const shards = "shard a holds plans basic\nshard b holds prices local\n"
@@ -179,4 +179,32 @@ test "no read is held by the clock longer than by a node that looked at every se
   })
 
   expect ends.is_empty()
+}
+
+// Enough doubt keeps a clock within its bounds, however it drifts.
+test "with good clocks, no change is still hidden 2us after its clock said that it may be seen" (
+  seed: Int,
+  drifts: [Drift; 2],
+) {
+  var scene = around_settings(seed), stamped_at = Map<ChangeId, Micros>()
+  scene.events.retain(line => line.1 is not :jump(_, _) | :crash(_, _))
+  for node, drift in drifts {
+    edit clock = scene.shards[node].clock
+    clock.drift = drift
+    clock.doubt += clock.offset.abs() + drift.abs() * sync_period / 1_000_000
+  }
+
+  run(scene, seed, entry => {
+    expect entry.reading.contains(entry.time)
+    if entry.what is :told(:stamped(id, _)) { stamped_at[id] = entry.time }
+    :told(:finished(id, :committed(timestamp))) = entry.what else return
+    expect timestamp < entry.reading.earliest
+
+    // A clock is furthest on just before it's set.
+    var before = entry.time - 2
+    while before >= stamped_at[id] {
+      expect scene.shards[entry.node].clock.reading(before).earliest <= timestamp
+      before -= before % sync_period + 1
+    }
+  })
 }
