@@ -17,6 +17,7 @@
 - A price is cents per minute, and a plan names a price, some free seconds and a billing step. A call is priced whole by the tariff at its start, and rounded once, to the nearest cent, with a half going up.
 - Overlapping changes may get the same timestamp, and never refuse each other. In a tie, the one further down the scenario wins, on every shard.
 - When a node's clock is set, each wait on that clock goes by the new reading. A change whose timestamp has surely passed is announced in that microsecond. A read held by `(clock)` whose timestamp may have come is served, though an undecided change can still hold it. Any other waits for what the clock now says is left, which may be longer than before.
+- While clocks stay within their bounds, a commit wait keeps up with one that drifts by more than 500 parts per million. Otherwise a wait lasts for the time that its clock said was left, or until a setting.
 - A node looks at a setting after the scenario's lines of that microsecond, even if it's isolated. One that's down looks when it restarts. A node isn't told of a jump.
 - A change is aborted if a vote is still missing after 3.15 s, or if its coordinator crashes before the votes are in. Nothing tries it again. An abort breaks no rule, so it doesn't change the exit code.
 - Shards have no replicas, so a read that waits for a change waits as long as its coordinator is down. Every crash ends in a restart.

@@ -19,20 +19,30 @@ pub fn due_once_set(clock: DriftingClock, edge: Edge, now: Micros, delay: Micros
   clock.reading(now).at(edge) + delay - clock.range_when_set().at(edge)
 }
 
+// When a clock that's fast, but within its bounds, will say that a commit wait is over. It's none
+// if the alarm is due or the clock is set first.
+pub fn Alarm.overtaken_at(self, clock: DriftingClock, now: Micros) -> Micros? {
+  require now >= 0
+
+  if @timer is not :commit_wait(_) or clock.gain() == 0 { return none }
+  time = try clock.reaches(@due_once_set + clock.range_when_set().earliest, now)
+  if time < @due and clock.reading(time).contains(time) { time } else { none }
+}
+
 // One clock's alarms that aren't due until after its next setting.
 pub type Alarms { heap: Heap<Alarm> = Heap() }
 
 pub fn Alarms.new() -> Alarms { Alarms {} }
 
 // Returns the setting that the alarm has to hear of, unless the clock jumps just as it's set.
-pub fn Alarms.add(edit self, alarm: Alarm, now: Micros) -> Micros {
+pub fn Alarms.add(edit self, alarm: Alarm, clock: DriftingClock, now: Micros) -> Micros {
   @heap.push(alarm, is_sooner)
-  max(next_setting(now), next_setting(alarm.due_once_set) - sync_period)
+  max(next_setting(now), next_setting(alarm.due_once_set - clock.gain()) - sync_period)
 }
 
 // Takes out the alarms that may ring before the next setting, by a clock that has just been set.
 pub fn Alarms.take_near(edit self, clock: DriftingClock, now: Micros) -> List<Alarm> {
-  horizon = next_setting(now) + clock.jump_error(now)
+  horizon = next_setting(now) + clock.jump_error(now) + clock.gain()
   var near = List<Alarm>()
   while @heap.peek() is some(alarm) and alarm.due_once_set < horizon {
     near.push(alarm)

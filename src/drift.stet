@@ -43,6 +43,22 @@ pub fn DriftingClock.range_when_set(self) -> Reading {
   Reading { earliest: @offset - @doubt, latest: @offset + @doubt }
 }
 
+// How much the earliest time gains on the true time between two settings.
+pub fn DriftingClock.gain(self) -> Micros { max(0, @drift - allowed_drift) * sync_period / million }
+
+// When the earliest time will first be as late as `goal`, or none if the clock is set before that.
+pub fn DriftingClock.reaches(self, goal: Micros, now: Micros) -> Micros? {
+  require now >= 0 and @gain() > 0  // So the earliest time never falls.
+
+  var low = now, high = next_setting(now)
+  while low < high {
+    middle = low + (high - low) / 2
+    if @reading(middle).earliest < goal { low = middle + 1 } else { high = middle }
+  }
+
+  if low < next_setting(now) { low } else { none }
+}
+
 // Moves the clock without its knowing, until it's next set.
 pub fn DriftingClock.jump(edit self, now: Micros, amount: Micros) {
   @jumped = @jump_error(now) + amount

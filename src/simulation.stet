@@ -193,11 +193,14 @@ fn Simulation.start_timer(edit self, node: NodeId, delay: Micros, timer: Timer) 
 
 // An alarm goes on the agenda only once no setting can move it.
 fn Simulation.arm(edit self, node: NodeId, alarm: Alarm) {
-  if alarm.due <= next_setting(@cluster.now) {
+  (clock, now) = (@machines[node].clock, @cluster.now)
+  sooner = if @cluster.clocks_held { alarm.overtaken_at(clock, now) } else { none }
+  time = sooner else alarm.due
+  if time <= next_setting(now) {
     task = Task.fire(node, @machines[node].crashes, alarm.timer)
-    @agenda.push(Scheduled { time: alarm.due, order: alarm.order, task }, is_sooner)
+    @agenda.push(Scheduled { time, order: alarm.order, task }, is_sooner)
   } else {
-    setting = @machines[node].alarms.add(alarm, @cluster.now)
+    setting = @machines[node].alarms.add(alarm, clock, now)
     @schedule_setting(node, setting)
   }
 }
