@@ -16,6 +16,14 @@ pub data Alarm {
 pub fn due_once_set(clock: DriftingClock, edge: Edge, now: Micros, delay: Micros) -> Micros {
   require now >= 0
 
+  // A node that looked at any setting, and waited for what was then left, would end there too.
+  claim every setting: Micros {
+    if setting >= 0 and setting % sync_period == 0 and clock.reading(setting) returns later {
+      setting + clock.reading(now).at(edge) + delay - later.at(edge)
+        == result - clock.jump_error(setting)
+    }
+  }
+
   clock.reading(now).at(edge) + delay - clock.range_when_set().at(edge)
 }
 

@@ -170,6 +170,7 @@ pub fn Cluster.prompt(edit self, node: NodeId, prompt: Prompt, reading: Reading)
   require if prompt is :begin(change) { change.id.coordinator == node }
   claim @clocks_held == (old @clocks_held and reading.earliest <= @now <= reading.latest)
   claim every notice in result.notices { @bears_out(node, notice) }
+  claim every notice in result.notices { (old @nodes)[node].may_announce(notice, reading) }
   claim if prompt is :begin(change) { identical(@change(change.id), change) }
   claim identical(
     @begun_at,
@@ -204,6 +205,9 @@ pub fn Cluster.deliver(edit self, id: PacketId, reading: Reading) -> Effects {
   require @in_flight.has(id)
   claim @clocks_held == (old @clocks_held and reading.earliest <= @now <= reading.latest)
   claim every notice in result.notices { @bears_out((old @in_flight)[id].to, notice) }
+  claim every notice in result.notices {
+    (old @nodes)[(old @in_flight)[id].to].may_announce(notice, reading)
+  }
 
   Packet { from, to, message } = @in_flight[id]
   @clocks_held = @clocks_held and reading.contains(@now)

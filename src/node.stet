@@ -4,7 +4,7 @@ import ./bill { Call }
 import ./change { Change, ChangeId, Outcome }
 import ./holding { HeldQueries }
 import ./pricer { Pricer }
-import ./protocol { Action, Message, PricingId, Query, Timer }
+import ./protocol { Action, Message, Notice, PricingId, Query, Timer }
 import ./round { Cue, Round }
 import ./shard { Shard }
 import ./tariff { NodeId }
@@ -94,6 +94,14 @@ pub spec fn Node.may_do(self, action: Action) -> Bool {
   }
 }
 
+// A node announces only a change that it hadn't decided, and a commit only once its clock allows.
+pub spec fn Node.may_announce(self, notice: Notice, now: Reading) -> Bool {
+  if notice is :finished(id, outcome) {
+    not @has_decided(id, outcome)
+      and if outcome is :committed(timestamp) { timestamp < now.earliest }
+  }
+}
+
 // Whether all that the node has committed has a timestamp before this time.
 pub spec fn Node.commits_are_before(self, time: Micros) -> Bool {
   every _, round in @rounds {
@@ -128,6 +136,20 @@ pub fn Node.handle(edit self, prompt: Prompt, now: Reading) -> List<Action> {
       @change(id),
       if prompt is :begin(change) and change.id == id { change } else { (old self).change(id) },
     )
+  }
+
+  claim every action in result {
+    if action is :tell(notice) { (old self).may_announce(notice, now) }
+  }
+
+  // After a setting, a change is announced, or waits for just what the clock now says is left.
+  claim if prompt is :clock_set(:commit_wait(id))
+      and (old @rounds).get(id)?.stage is some(:waiting(timestamp)) {
+    if timestamp < now.earliest {
+      result.has(:tell(:finished(id, :committed(timestamp))))
+    } else {
+      result.has(:set_timer(timestamp + 1 - now.earliest, :commit_wait(id)))
+    }
   }
 
   // It prices a call just as it was asked to.
@@ -184,6 +206,10 @@ pub fn Node.receive(edit self, from: NodeId, message: Message, now: Reading) -> 
 
   claim every id: ChangeId { @begun(id) == (old self).begun(id) }
   claim every id: ChangeId { identical(@change(id), (old self).change(id)) }
+
+  claim every action in result {
+    if action is :tell(notice) { (old self).may_announce(notice, now) }
+  }
 
   // No message alters a call, and a bill is for the call that has its number.
   claim every pricing: PricingId {
@@ -256,6 +282,10 @@ fn Node.serve(edit self, from: NodeId, query: Query, now: Reading) -> List<Actio
 }
 
 fn Node.restart(edit self, now: Reading) -> List<Action> {
+  claim every action in result {
+    if action is :tell(notice) { (old self).may_announce(notice, now) }
+  }
+
   @held_queries = HeldQueries()
   @early_queries.clear()
   var actions = @pricer.resume()

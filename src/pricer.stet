@@ -56,6 +56,8 @@ pub fn Pricer.ask_again(self, query: Query, pause: Micros) -> List<Action> {
 }
 
 pub fn Pricer.resume(self) -> List<Action> {
+  claim every action in result { action is :send(_, :query(_)) | :set_timer(_, _) }
+
   var actions = List<Action>()
   for pricing, draft in @drafts { actions += ask(next_query(pricing, draft), first_pause) }
   actions

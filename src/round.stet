@@ -94,7 +94,11 @@ pub fn Round.step(edit self, cue: Cue, now: Reading) -> List<Action> {
     @stage == old @stage or timestamp < now.earliest
   }
 
-  // It waits no longer than that.
+  // It's announced once, in the step that decides it.
+  claim result.count(action => action is :tell(:finished(_, _)))
+    == if @stage is :decided(_) and old @stage is not :decided(_) { 1 } else { 0 }
+
+  // It waits no longer than its clock requires.
   claim if cue is :commit_wait_over | :restart and @stage is :waiting(timestamp) {
     timestamp >= now.earliest
       and result is [:set_timer(delay, :commit_wait(_))]
