@@ -29,6 +29,7 @@ Times are in milliseconds. A change's wait runs from getting its timestamp to be
 2. The timestamp is the highest proposal, or the coordinator's latest time when the change began, if that's higher.
 3. The coordinator waits until its clock's earliest time is past the timestamp, and then announces the commit.
 4. A call is priced by reading its plan, and then that plan's price, at the call's start. A shard holds a read while an undecided change could land at or before that timestamp.
+5. When a node's clock is set, its commit waits, and the reads that it's holding for the clock, go by the new reading. src/alarms.stet picks out the settings that matter, so a long wait costs no more than a short one.
 
 Start reading at src/node.stet, which joins round.stet, shard.stet and pricer.stet.
 
@@ -56,6 +57,7 @@ While clocks stay within their bounds:
 
 Whatever the clocks say:
 - A committed change has a vote from every participant, and a timestamp no lower than any of their proposals. How a change ended is never taken back, and no two shards disagree about it.
+- A commit is announced only once its coordinator's clock says that the timestamp has passed, and no later step announces it again, however often the clock is set.
 - A shard holds only what committed changes wrote to it, at their timestamps. Once it has heard of a commit, it holds all that the change wrote there, and a coordinator counts a change as over only when every participant does.
 - A read gets the last version that a committed change wrote to its item at or before its timestamp, or nothing if there's none. That counts changes that commit after it's answered, so it always gets the same answer. In a tie, the change with the higher number wins.
 - A bill is for the very call that its node was asked to price under that number. It has the plan that was in force at the call's start, and that plan's price at that time, so two bills for one call have the same tariff and amount.
@@ -65,6 +67,7 @@ These are proved of single functions:
 - A shard proposes its clock's latest time, or else just past the last timestamp that it has promised to stay above. That it promises no more than its reads and commits need is only tested.
 - A shard answers a read at once if the answer can no longer change, whatever its clock says.
 - A timestamp is no higher than the votes and the coordinator's clock at the start require, and a commit wait's timer is set for exactly the time that the clock says is left.
+- A coordinator that's told of a setting during a commit wait announces the change if its timestamp has surely passed, and otherwise waits for exactly what's now left. That it's told of the right settings is only tested.
 
 ## Where the proofs stop
 - They say that nothing wrong happens, and not that anything happens. Nodes that ignored every message would meet them.
@@ -74,6 +77,7 @@ These are proved of single functions:
 ## What's only tested or checked
 - Tested on random runs: that every change and call finishes once, and that each participant hears the outcome. The runs are compared with the audit and with a plain model, and every write is read back.
 - Also tested on random cases: that a held read is answered as soon as the last change in its way is decided, that the trace accounts for every message and commit wait, and that a time is read exactly or refused.
-- Tested on examples: the parser, what's printed, the speed of large runs, and that the simulator's losses, repeats, delays and outages really happen.
+- Tested on random runs around settings: that a change is announced just when a node that looked at every setting would, that a read is held by the clock no longer than by such a node, and that with good clocks and no jumps a change is announced within a microsecond of its clock allowing it, whatever the drift.
+- Tested on examples: the parser, what's printed, the speed of large runs, that an idle setting isn't in the trace, and that the simulator's losses, repeats, delays and outages really happen.
 - The audit is tested on forged runs at the edge of each rule, and its check of the order against one that compares every pair. It sees a shard's versions only through the calls that a scenario prices.
 - Checked on every step, with a panic if false: a change begins only once and on its own coordinator, a message comes from the node that may send it, and a shard is only told to commit what it voted for, at or above its proposal.
