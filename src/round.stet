@@ -147,6 +147,7 @@ pub fn Round.step(edit self, cue: Cue, now: Reading) -> List<Action> {
 
 fn Round.ask_for_votes(self, pause: Micros) -> List<Action> {
   claim every action in result { @may_do(action) }
+  claim result.count(action => action is :tell(:finished(_, _))) == 0
 
   var actions = List<Action>()
   for shard, writes in @change.writes {
@@ -193,6 +194,7 @@ fn Round.announce(self, outcome: Outcome, pause: Micros) -> List<Action> {
   }
 
   claim @repeats(outcome, result)
+  claim result.count(action => action is :tell(:finished(_, _))) == 0
 
   if @is_over() { return [] }
   var actions = List<Action>()
