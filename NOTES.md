@@ -1,31 +1,36 @@
 # Notes
 
 ## Open questions about the spec
-- **Should a small jump forward end a commit wait sooner?** A clock can jump by less than its doubt and stay within its bounds, so rule 7 says that it should. But a node isn't told of a jump. Here it isn't told of these either, so the change is announced late by up to the size of the jump.
+- **Should a change that can no longer matter still hold reads?** A scheduled change may be undecided though it's already withdrawn, and a withdrawal though its change is already aborted or withdrawn. Here each holds reads until it's decided, like any undecided change. Letting them go would shorten a wait, and alter no bill.
 
 ## Rules that must always hold
 1. While clocks stay within their bounds, a change begun after another finished gets a larger timestamp.
 2. A change's timestamp is no lower than what any of its shards proposed.
 3. While clocks stay within their bounds, nobody sees a change until its timestamp has passed.
-4. A read at a given timestamp always returns the same tariff, whatever crashes and whatever the clocks say. It sees every change to its item that commits at or before that timestamp, so it waits for any undecided one that could.
+4. A read at a given timestamp always returns the same tariff, whatever crashes and whatever the clocks say. It gets its item's version with the latest start at or before that timestamp, whatever is scheduled or withdrawn afterwards. So it waits for any undecided change that could start by then, or could withdraw one that does.
 5. A call is priced by the tariff in force at its start, so pricing it again gives the same whole-cent amount.
-6. A change takes effect with all of its writes on all of its shards, at one timestamp, or on none.
-7. While clocks stay within their bounds, a coordinator that has chosen a timestamp and stays up announces the change within a microsecond of its clock next saying that the timestamp has passed.
+6. A change starts with all of its writes on all of its shards, at one time, or never.
+7. While clocks stay within their bounds and don't jump, a coordinator that has chosen a timestamp and stays up announces the change within a microsecond of its clock next saying that the timestamp has passed.
 8. No change is announced before its coordinator's clock says so, or announced twice, however often the clock is set.
+9. Whatever the clocks say, no call is billed by a change before that change starts, or by one that's withdrawn in time.
 
 ## Other rules
 - A price is cents per minute, and a plan names a price, some free seconds and a billing step. A call is priced whole by the tariff at its start, and rounded once, to the nearest cent, with a half going up.
-- Overlapping changes may get the same timestamp, and never refuse each other. In a tie, the one further down the scenario wins, on every shard.
+- A committed change starts at the later of its timestamp and its `from`, if it has one. `from` can't be before its line's time, and has no effect on a proposal or a commit wait.
+- Overlapping changes may get the same timestamp, and never refuse each other. Between equal starts the higher timestamp wins, and then the one further down the scenario, on every shard.
+- A withdrawal is a change on the shards of a scheduled change from an earlier line. It's in time if it commits with a timestamp at or before that change's `from`, and the change then never starts, even if it's undecided or hasn't begun. A later one does nothing, even if the change starts later still.
+- An undecided scheduled change holds reads of its items from the later of its `from` and the shard's proposal. An undecided withdrawal holds them from that `from`, on a shard whose proposal for it is in time.
+- The table of scheduled changes lists a change's committed withdrawals even if the change aborted. Starting late breaks no rule.
 - When a node's clock is set, each wait on that clock goes by the new reading. A change whose timestamp has surely passed is announced in that microsecond. A read held by `(clock)` whose timestamp may have come is served, though an undecided change can still hold it. Any other waits for what the clock now says is left, which may be longer than before.
 - While clocks stay within their bounds, a commit wait keeps up with one that drifts by more than 500 parts per million. Otherwise a wait lasts for the time that its clock said was left, or until a setting.
-- A node looks at a setting after the scenario's lines of that microsecond, even if it's isolated. One that's down looks when it restarts. A node isn't told of a jump.
+- A node looks at a setting after the scenario's lines of that microsecond, even if it's isolated. One that's down looks when it restarts. A node isn't told of a jump, however small.
 - A change is aborted if a vote is still missing after 3.15 s, or if its coordinator crashes before the votes are in. Nothing tries it again. An abort breaks no rule, so it doesn't change the exit code.
 - Shards have no replicas, so a read that waits for a change waits as long as its coordinator is down. Every crash ends in a restart.
 - A crash loses a node's timers, the reads that it was holding and the packets that reach it while it's down. A change or a call that's handed to it meanwhile begins when it's back.
 - A request is repeated after 50 ms, and then at doubling pauses of up to a minute. A node's messages to itself take no time, but come after the scenario's other events of that microsecond.
 - A call's timestamp is its `started` time, which is its line's time by default. It can't be priced before that.
 - A call whose plan or price didn't exist yet has no amount, and shows `-`. One that's held by `(clock)` reached a shard whose clock said that it hadn't started yet, and which had no read or commit that late.
-- `held by` needn't name every change in a call's way. It names the one with the lowest proposal each time that a shard is asked, and the one whose outcome lets the read go.
+- `held by` needn't name every change in a call's way. It names the one of those with the lowest proposal each time that a shard is asked, and the one whose outcome lets the read go.
 - Writing a plan replaces all of it. By default it has no free seconds, and a step of one second.
 - A change counts as begun after another finished if that's the order in the trace, even within one microsecond.
 - The trace leaves out a timer that finds nothing left to do, and a setting that changes nothing.
