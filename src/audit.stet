@@ -118,17 +118,22 @@ fn stale_reads(scenario: Scenario, record: Record) -> List<Text> {
   found
 }
 
-// Each item's versions, oldest first.
-type Timelines = Map<Item, List<Version>>
+// Each item's versions and their starts, oldest first.
+type Timelines = Map<Item, List<(Micros, Version)>>
 
 fn final_timelines(scenario: Scenario, record: Record) -> Timelines {
+  starts = commits(scenario, record).map(commit => {
+    from = scenario.changes[commit.number].change.kind.from() else commit.timestamp
+    (max(from, commit.timestamp), commit.timestamp, commit.number)
+  })
+
   var timelines = Timelines()
-  for commit in commits(scenario, record).sorted_by(each => (each.timestamp, each.number)) {
-    change = scenario.changes[commit.number].change
+  for (start, timestamp, number) in starts.sorted() {
+    change = scenario.changes[number].change
     for shard, writes in change.writes {
       for name, definition in writes {
-        version = Version { timestamp: commit.timestamp, change: change.id, definition }
-        timelines.get_or_insert(Item { shard, name }, []).push(version)
+        version = Version { timestamp, change: change.id, definition, from: change.kind.from() }
+        timelines.get_or_insert(Item { shard, name }, []).push((start, version))
       }
     }
   }
@@ -138,7 +143,8 @@ fn final_timelines(scenario: Scenario, record: Record) -> Timelines {
 
 fn look_up(timelines: Timelines, item: Item, timestamp: Micros) -> Version? {
   versions = try timelines.get(item)
-  versions.get(versions.partition_point(version => version.timestamp <= timestamp) - 1)
+  (_, version) = try versions.get(versions.partition_point(((start, _)) => start <= timestamp) - 1)
+  version
 }
 
 fn changed_amounts(scenario: Scenario, record: Record) -> List<Text> {

@@ -143,3 +143,25 @@ test "within one microsecond, it's the order of the steps that counts" {
   expect misorders("{a}\n{b}") == ["second (505.000) began after first (1004.500) finished"]
   expect misorders("{b}\n{a}") == []
 }
+
+const scheduled = """
+  shard plans holds plans basic
+  shard rates holds prices local
+  at 0s change launch via plans: basic price local; local rate 10
+  at 1s change rise via plans from 5s: local rate 20
+  at 2s change cut via plans: local rate 5
+  at 4999999us call before via plans: plan basic seconds 60
+  at 5s call after via plans: plan basic seconds 60
+  """
+
+test "a bill has a scheduled change from its start, and no sooner" {
+  scenario = parser.parse(scheduled)
+  var record = Record.of_run(scenario, 1)
+  expect record.pricings.map(pricing => (try pricing.bill).cents()) == [5, 20]
+  expect breaches(:final_reads, scenario, record) == []
+
+  (forged, name) = each((0, "before"), (1, "after"))
+  wrong = record.pricings[1 - forged].bill?.price_version
+  if edit record.pricings[forged].bill is some(bill) { bill.price_version = wrong }
+  expect breaches(:final_reads, scenario, record) == ["{name} got the wrong tariff"]
+}

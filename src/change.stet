@@ -9,8 +9,29 @@ pub ChangeId is Ordered
 // What a change writes on one shard, by name.
 pub type Writes = Map<Text, Definition>
 
+pub type Kind = ordinary | scheduled(from: Micros)
+
+pub fn Kind.from(self) -> Micros? {
+  if self is :scheduled(from) { from } else { none }
+}
+
+// The earliest read that a change can alter, if it commits with this timestamp.
+pub fn Kind.takes_effect(self, timestamp: Micros) -> Micros {
+  match self {
+    :ordinary => timestamp
+    :scheduled(from) => max(from, timestamp)
+  }
+}
+
 // The shards that a change writes to are its participants.
-pub data Change { id: ChangeId, writes: Map<NodeId, Writes> }
+pub data Change { id: ChangeId, writes: Map<NodeId, Writes>, kind: Kind = :ordinary }
+
+// What one participant is asked to vote for.
+pub data Share { writes: Writes, kind: Kind = :ordinary }
+
+pub spec fn Change.asks(self, shard: NodeId, share: Share) -> Bool {
+  identical(@writes.get(shard), share.writes) and @kind == share.kind
+}
 
 // What the change writes to this item, if anything.
 pub spec fn Change.definition_of(self, item: Item) -> Definition? {

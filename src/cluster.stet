@@ -99,6 +99,7 @@ pub spec fn Cluster.has_written(self, item: Item, version: Version) -> Bool {
   @has_committed(version.change, version.timestamp)
     and @change(version.change) is some(change)
     and change.definition_of(item) == version.definition
+    and change.kind == if version.from is some(from) { :scheduled(from) } else { :ordinary }
 }
 
 pub spec fn Cluster.has_ended(self, id: ChangeId, outcome: Outcome) -> Bool {
@@ -115,15 +116,15 @@ pub spec fn Cluster.is_final(self, item: Item, timestamp: Micros, version: Versi
   item.shard < @nodes.size and @nodes[item.shard].shard.is_final(item.name, timestamp, version)
 }
 
-// Whether this is the last version that any committed change wrote to the item at or before the
-// timestamp. It's stated without the shards' state or their code, so that it can judge them.
+// Whether this is the last version to start by the timestamp, of all that committed changes wrote
+// to the item. It's stated without the shards' state or their code, so that it can judge them.
 pub spec fn Cluster.is_in_force(self, item: Item, timestamp: Micros, answer: Version?) -> Bool {
-  (if answer is some(found) { @has_written(item, found) and found.timestamp <= timestamp })
+  (if answer is some(found) { @has_written(item, found) and found.start() <= timestamp })
     and every other: Version {
-      if @has_written(item, other) and other.timestamp <= timestamp {
+      if @has_written(item, other) and other.start() <= timestamp {
         answer is some(found)
-          and (other.timestamp < found.timestamp
-            or (other.timestamp == found.timestamp and other.change.number <= found.change.number))
+          and (other.start(), other.timestamp, other.change.number)
+            <= (found.start(), found.timestamp, found.change.number)
       }
     }
 }

@@ -24,7 +24,7 @@ pub proof fn nothing_shows_early(cluster: Cluster, node: NodeId, name: Text, ver
   heard_from_coordinator(cluster, version.change, node)
 }
 
-// A read sees every change to its item that commits at or before its timestamp, even one that
+// A read sees every change to its item that starts at or before its timestamp, even one that
 // commits after it was answered, and sees nothing else.
 pub proof fn reads_miss_nothing(
   then: Cluster,
@@ -41,7 +41,7 @@ pub proof fn reads_miss_nothing(
 
   if answer is some(seen) { stores_what_was_written(later, item, seen) }
   prove every version: Version {
-    if later.has_written(item, version) and version.timestamp <= timestamp {
+    if later.has_written(item, version) and version.start() <= timestamp {
       later.nodes[item.shard].shard.holds(item.name, version)
     }
   } by {
@@ -79,6 +79,10 @@ pub proof fn no_bill_is_premature(cluster: Cluster, bill: Bill, version: Version
 
   claim cluster.has_committed(version.change, version.timestamp)
   claim version.timestamp <= bill.call.started
+  claim if cluster.change(version.change)?.kind is some(:scheduled(from)) {
+    from <= bill.call.started
+  }
+
   claim if cluster.clocks_held { version.timestamp < cluster.now }
 
   bills_by_the_tariff_in_force(cluster, cluster, bill)
@@ -145,8 +149,8 @@ pub proof fn no_write_is_lost(cluster: Cluster, item: Item, version: Version) {
 proof fn voted_for_the_writes(cluster: Cluster, id: ChangeId, node: NodeId) {
   require node < cluster.nodes.size
 
-  claim if cluster.nodes[node].shard.voted_for.get(id) is some(writes) {
-    cluster.change(id) is some(change) and identical(change.writes.get(node), writes)
+  claim if cluster.nodes[node].shard.voted_for.get(id) is some(share) {
+    cluster.change(id) is some(change) and change.asks(node, share)
   }
 
   if cluster.nodes[node].shard.voted_for.get(id) is some(held) {

@@ -3,12 +3,18 @@ import ./change { ChangeId }
 import ./tariff { Definition }
 import ./timing { Micros }
 
-pub data Version { timestamp: Micros, change: ChangeId, definition: Definition }
+pub data Version {
+  timestamp: Micros,
+  change: ChangeId,
+  definition: Definition,
+  from: Micros? = none,  // The time that its change was scheduled for.
+}
 
-// Changes that overlap may share a timestamp. Every shard breaks the tie in the same way.
+pub fn Version.start(self) -> Micros { max(@timestamp, @from else @timestamp) }
+
+// Changes may share a start, and even a timestamp. Every shard breaks the tie in the same way.
 pub fn Version.is_newer_than(self, other: Version) -> Bool {
-  @timestamp > other.timestamp
-    or (@timestamp == other.timestamp and @change.number > other.change.number)
+  (@start(), @timestamp, @change.number) > (other.start(), other.timestamp, other.change.number)
 }
 
 pub type History { pub readonly versions: List<Version> = [] }
@@ -19,10 +25,10 @@ pub type History { pub readonly versions: List<Version> = [] }
 pub fn History.new() -> History { History {} }
 
 pub fn History.at(self, timestamp: Micros) -> Version? {
-  // It's the newest version that isn't after the timestamp, if there's any.
-  claim if result is some(found) { @versions.has(found) and found.timestamp <= timestamp }
+  // It's the newest version that has started by the timestamp, if there's any.
+  claim if result is some(found) { @versions.has(found) and found.start() <= timestamp }
   claim every version in @versions {
-    if version.timestamp <= timestamp { result is some(found) and not version.is_newer_than(found) }
+    if version.start() <= timestamp { result is some(found) and not version.is_newer_than(found) }
   }
 
   count = @count_up_to(timestamp)
@@ -31,9 +37,9 @@ pub fn History.at(self, timestamp: Micros) -> Version? {
 
 fn History.count_up_to(self, timestamp: Micros) -> Int {
   claim 0 <= result <= @versions.size
-  claim every i, version in @versions { (version.timestamp <= timestamp) == (i < result) }
+  claim every i, version in @versions { (version.start() <= timestamp) == (i < result) }
 
-  @versions.partition_point(version => version.timestamp <= timestamp)
+  @versions.partition_point(version => version.start() <= timestamp)
 }
 
 // Versions may be added in any order.
@@ -43,7 +49,7 @@ pub fn History.add(edit self, version: Version) {
   }
 
   claim every earlier: Micros {
-    if earlier < version.timestamp { @at(earlier) == (old self).at(earlier) }
+    if earlier < version.start() { @at(earlier) == (old self).at(earlier) }
   }
 
   position = @versions.partition_point(other => version.is_newer_than(other))

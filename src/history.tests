@@ -21,3 +21,19 @@ test "the order of arrival doesn't matter, even in a tie" (timestamps: List<Smal
   for number, timestamp in reverse timestamps { backward.add(version_of(number, timestamp)) }
   expect forward.at(asked) == newest and backward.at(asked) == newest
 }
+
+test "the latest start wins, then the higher timestamp, and then the later line" {
+  scheduled = Version { ..version_of(1, 10), from: 50 }
+  (other, does_win) = each(
+    (version_of(2, 49), false),
+    (version_of(0, 50), true),
+    (Version { ..version_of(0, 9), from: 51 }, true),
+    (Version { ..version_of(2, 9), from: 50 }, false),
+    (Version { ..version_of(0, 10), from: 50 }, false),
+    (Version { ..version_of(2, 10), from: 50 }, true),
+  )
+
+  var history = History()
+  for version in each([scheduled, other], [other, scheduled]) { history.add(version) }
+  expect history.at(51) == if does_win { other } else { scheduled }
+}

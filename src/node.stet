@@ -47,7 +47,7 @@ pub spec fn Node.has_decided(self, id: ChangeId, outcome: Outcome) -> Bool {
 // Whether the node's saved state bears out a message from it to that recipient.
 pub spec fn Node.stands_by(self, to: NodeId, message: Message) -> Bool {
   match message {
-    :prepare(id, writes) => @change(id) is some(change) and identical(change.writes.get(to), writes)
+    :prepare(id, share) => @change(id) is some(change) and change.asks(to, share)
     :vote(id, proposal) => @shard.proposals.get(id) == proposal
     :decision(id, outcome) => @has_decided(id, outcome)
     :answer(query, version) => @shard.is_final(query.item.name, query.timestamp, version)
@@ -76,7 +76,7 @@ pub spec fn Node.keeps_decisions_of(self, earlier: Node) -> Bool {
 // Whether the node's saved state relies on this message from that sender.
 pub spec fn Node.believes(self, sender: NodeId, message: Message) -> Bool {
   match message {
-    :prepare(id, writes) => sender == id.coordinator and identical(@shard.voted_for.get(id), writes)
+    :prepare(id, share) => sender == id.coordinator and identical(@shard.voted_for.get(id), share)
     :vote(id, proposal) => @rounds.get(id) is some(round) and round.votes.get(sender) == proposal
     :decision(id, outcome) => sender == id.coordinator and @shard.outcomes.get(id) == outcome
     :answer(query, version) => sender == query.item.shard and @pricer.believes(query, version)
@@ -225,7 +225,7 @@ pub fn Node.receive(edit self, from: NodeId, message: Message, now: Reading) -> 
   }
 
   match message {
-    :prepare(id, writes) => [:send(from, :vote(id, @shard.prepare(id, writes, now)))]
+    :prepare(id, share) => [:send(from, :vote(id, @shard.prepare(id, share, now)))]
     :vote(id, proposal) => @step_round(id, :vote(from, proposal), now)
     :decision(id, outcome) => @apply(id, outcome, now) + [:send(from, :confirmation(id))]
     :confirmation(id) => @step_round(id, :confirmation(from), now)

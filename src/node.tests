@@ -1,3 +1,4 @@
+import ./change { Share }
 import ./history { Version }
 import ./tariff { Definition, Item }
 
@@ -12,7 +13,8 @@ fn prepared_for(changes: [ChangeId]) -> Node {
   var node = Node()
   for id in changes {
     writes: Map<Text, Definition> = Map.of_pairs([("local", Definition.price(10))])
-    expect node.receive(1, :prepare(id, writes), around(100)) == [:send(1, :vote(id, 105))]
+    expect node.receive(1, :prepare(id, Share { writes }), around(100))
+      == [:send(1, :vote(id, 105))]
   }
 
   node
@@ -95,7 +97,7 @@ test "a held read costs nothing until its way is clear, and is then answered onc
   for number, change in changes {
     id = ChangeId { number, coordinator: 1 }
     writes = Map.of(change.names, name => ("p{name}", Definition.price(10)))
-    _ = node.receive(1, :prepare(id, writes), exactly(change.proposal))
+    _ = node.receive(1, :prepare(id, Share { writes }), exactly(change.proposal))
     left.push((id, change))
   }
 

@@ -1,6 +1,6 @@
 // Reads a scenario. README.md describes its lines.
 import ./bill { Call }
-import ./change { Change, ChangeId, Writes }
+import ./change { Change, ChangeId, Kind, Writes }
 import ./drift { max_drift }
 import ./fields { Fields, refuse, signed_time, unsigned_time }
 import ./scenario { Event, NamedChange, Pricing, Scenario, ShardSetup, max_percent }
@@ -9,12 +9,12 @@ import ./timing { Micros }
 
 pub data BadLine { number: Int, message: Text }
 
-type Kind = plan | price
+type ItemKind = plan | price
 
 type Parser {
   scenario: Scenario = Scenario {},
   shards: Map<Text, NodeId> = Map(),
-  items: Map<Text, (Kind, Item)> = Map(),
+  items: Map<Text, (ItemKind, Item)> = Map(),
   change_names: Set<Text> = Set(),
   calls: Map<Text, Call> = Map(),
   total_jumps: Micros = 0,
@@ -57,7 +57,7 @@ table line_form(keyword: Str) -> Str {
   else    => "a line that starts with shard, clock, network or at"
 }
 
-fn Parser.add_shard(edit self, name: Str, kind: Kind, item_names: [Str]) {
+fn Parser.add_shard(edit self, name: Str, kind: ItemKind, item_names: [Str]) {
   if @shards.has(name) { refuse("there's already a shard '{name}'") }
   shard = @scenario.shards.size
   @shards[name] = shard
@@ -87,7 +87,15 @@ fn Parser.set_network(edit self, words: [Str]) {
 
 fn Parser.event(edit self, time: Micros, words: [Str]) -> Event {
   match words {
-    ["change", name, "via", via, ":", ..] => @add_change(name, @shard(via), words[5..])
+    ["change", name, "via", via, ":", ..] => @add_change(name, @shard(via), :ordinary, words[5..])
+    ["change", name, "via", via, "from", when, ":", ..] => {
+      from = unsigned_time(when)
+      if from < time {
+        refuse("'{name}' can't be scheduled for before its line's time")
+      }
+
+      @add_change(name, @shard(via), :scheduled(from), words[7..])
+    }
     ["call", name, "via", via, ":", ..] => {
       @add_call(name, time, words[5..])
       @add_pricing(name, time, @shard(via))
@@ -101,7 +109,7 @@ fn Parser.event(edit self, time: Micros, words: [Str]) -> Event {
 }
 
 table event_form(keyword: Str) -> Str {
-  "change"  => "change NAME via SHARD: WRITE; WRITE..."
+  "change"  => "change NAME via SHARD [from TIME]: WRITE; WRITE..."
   "call"    => "call NAME via SHARD: plan PLAN seconds N [started TIME]"
   "reprice" => "reprice CALL via SHARD"
   "crash"   => "crash SHARD for TIME"
@@ -110,25 +118,25 @@ table event_form(keyword: Str) -> Str {
   else      => "and then change, call, reprice, crash, isolate or jump"
 }
 
-fn Parser.add_change(edit self, name: Str, coordinator: NodeId, words: [Str]) -> Event {
+fn Parser.add_change(edit self, name: Str, coordinator: NodeId, kind: Kind, words: [Str]) -> Event {
   if @change_names.has(name) { refuse("there's already a change '{name}'") }
   @change_names.add(fields.name(name))
 
   var writes = Map<NodeId, Writes>()
   for write in words.split_where(word => word == ";") {
     [target, ..] = write else refuse("expected a plan or a price to change")
-    (kind, item) = @items.get(target) else refuse("no shard holds '{target}'")
+    (item_kind, item) = @items.get(target) else refuse("no shard holds '{target}'")
     edit on_shard = writes.get_or_insert(item.shard, Map())
     if on_shard.has(target) { refuse("'{target}' is changed twice") }
-    on_shard[target] = @definition(kind, write[1..])
+    on_shard[target] = @definition(item_kind, write[1..])
   }
 
   id = ChangeId { number: @scenario.changes.size, coordinator }
-  @scenario.changes.push(NamedChange { name, change: Change { id, writes } })
+  @scenario.changes.push(NamedChange { name, change: Change { id, writes, kind } })
   :change(id.number)
 }
 
-fn Parser.definition(self, kind: Kind, words: [Str]) -> Definition {
+fn Parser.definition(self, kind: ItemKind, words: [Str]) -> Definition {
   match kind {
     :price => :price(rate(Fields(words, ["rate"]).word("rate")))
     :plan => {
@@ -173,7 +181,7 @@ fn Parser.shard(self, name: Str) -> NodeId {
   @shards.get(name) else refuse("no shard '{name}' comes before this line")
 }
 
-fn Parser.item(self, wanted: Kind, name: Str) -> Item {
+fn Parser.item(self, wanted: ItemKind, name: Str) -> Item {
   if @items.get(name) is some((kind, item)) and kind == wanted { return item }
   refuse("no shard holds a {wanted.name} '{name}'")
 }

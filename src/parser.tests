@@ -103,3 +103,10 @@ test "a clock's bounds aren't rounded to other ones" {
   expect complaint("clock a doubt 1.5us offset -1.5us")
     == "'1.5us' isn't a whole number of microseconds"
 }
+
+test "a change can be scheduled for its line's time, and not a microsecond sooner" {
+  parsed = parse(shards + "at 1s change x via a from 1s: local rate 1")
+  expect parsed.changes[0].change.kind == :scheduled(1_000_000)
+  expect complaint("at 1s change x via a from 999999us: local rate 1")
+    == "'x' can't be scheduled for before its line's time"
+}

@@ -4,8 +4,13 @@ import sorted { SortedMap }
 import ./change { ChangeId, Writes }
 import ./timing { Micros }
 
-// A change, and the lowest timestamp that it may take.
-pub type Proposed = (Micros, ChangeId)
+pub data Proposed {
+  holds_from: Micros,  // The earliest read that the change may alter.
+  proposal: Micros,    // The lowest timestamp that it may take.
+  id: ChangeId,
+}
+
+pub Proposed is Ordered
 
 pub type Pending { by_item: Map<Text, SortedMap<Proposed, ()>> = Map() }
   claim every _, changes in @by_item { changes.is_valid() }
@@ -22,20 +27,21 @@ pub spec fn Pending.has(self, name: Str, change: Proposed) -> Bool {
   @by_item.get(name) is some(changes) and changes.has(change)
 }
 
-// Returns a change to the item that could land at or before the timestamp, if there's any. It's the
-// one with the lowest proposal.
+// Returns a change that could alter a read of the item at the timestamp, if there's any.
 pub fn Pending.in_way_of(self, name: Str, timestamp: Micros) -> ChangeId? {
   claim if result is some(id) {
-    any proposal: Micros { @has(name, (proposal, id)) and proposal <= timestamp }
+    any change: Proposed {
+      @has(name, change) and change.id == id and change.holds_from <= timestamp
+    }
   }
 
   claim every other: Proposed {
-    if @has(name, other) and other.0 <= timestamp { result is not none }
+    if @has(name, other) and other.holds_from <= timestamp { result is not none }
   }
 
-  (proposal, id) = (try (try @by_item.get(name)).first()).key
-  prove @has(name, (proposal, id))
-  if proposal <= timestamp { id } else { none }
+  first = (try (try @by_item.get(name)).first()).key
+  prove @has(name, first)
+  if first.holds_from <= timestamp { first.id } else { none }
 }
 
 pub fn Pending.add(edit self, change: Proposed, writes: Writes) {

@@ -1,6 +1,6 @@
 // What nodes say to each other, and what a node asks of the machine that it runs on.
 import ./bill { Bill }
-import ./change { ChangeId, Outcome, Writes }
+import ./change { ChangeId, Outcome, Share }
 import ./history { Version }
 import ./tariff { Item, NodeId }
 import ./timing { Edge, Micros, millisecond, second }
@@ -12,7 +12,7 @@ pub data Query { pricing: PricingId, item: Item, timestamp: Micros }
 
 // Any message may be lost, delayed, overtaken or delivered twice.
 pub type Message =
-  | prepare(ChangeId, Writes)
+  | prepare(ChangeId, Share)
   | vote(ChangeId, proposal: Micros)
   | decision(ChangeId, Outcome)
   | confirmation(ChangeId)

@@ -1,6 +1,6 @@
 // A coordinator's rules for one change: collect the votes, pick a timestamp, wait until that has
 // surely passed, and only then announce it.
-import ./change { Change, Outcome }
+import ./change { Change, Outcome, Share }
 import ./protocol { Action, first_pause, next_pause }
 import ./tariff { NodeId }
 import ./timing { Micros, Reading, millisecond }
@@ -52,8 +52,7 @@ pub spec fn Round.may_do(self, action: Action) -> Bool {
   match action {
     :send(_, :decision(id, outcome)) | :tell(:finished(id, outcome)) =>
       id == @change.id and @stage == :decided(outcome)
-    :send(to, :prepare(id, writes)) =>
-      id == @change.id and identical(@change.writes.get(to), writes)
+    :send(to, :prepare(id, share)) => id == @change.id and @change.asks(to, share)
     :tell(:stamped(_, _)) | :set_timer(_, _) => true
     else => false
   }
@@ -151,7 +150,8 @@ fn Round.ask_for_votes(self, pause: Micros) -> List<Action> {
 
   var actions = List<Action>()
   for shard, writes in @change.writes {
-    if not @votes.has(shard) { actions.push(:send(shard, :prepare(@change.id, writes))) }
+    if @votes.has(shard) { continue }
+    actions.push(:send(shard, :prepare(@change.id, Share { writes, kind: @change.kind })))
   }
 
   actions + [:set_timer(pause, :votes_due(@change.id, pause))]

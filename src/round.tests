@@ -33,8 +33,8 @@ fn announcement(outcome: Outcome) -> List<Action> {
 
 test "each participant is sent all of its own writes" {
   expect begun_at_100().start() == [
-    :send(1, :prepare(id, prices_on(1))),
-    :send(2, :prepare(id, prices_on(2))),
+    :send(1, :prepare(id, Share { writes: prices_on(1) })),
+    :send(2, :prepare(id, Share { writes: prices_on(2) })),
     :set_timer(50_000, :votes_due(id, 50_000)),
   ]
 }
@@ -56,8 +56,10 @@ test "the timestamp isn't before the change began, however slow the voters' cloc
 test "a repeated vote or a stranger's doesn't stand in for a missing one" {
   var round = begun_at_100()
   for shard in [1, 1, 3] { expect round.step(:vote(shard, 110), around(101)) == [] }
-  expect round.step(:votes_due(50_000), around(101))
-    == [:send(2, :prepare(id, prices_on(2))), :set_timer(100_000, :votes_due(id, 100_000))]
+  expect round.step(:votes_due(50_000), around(101)) == [
+    :send(2, :prepare(id, Share { writes: prices_on(2) })),
+    :set_timer(100_000, :votes_due(id, 100_000)),
+  ]
 }
 
 test "a crash or a long silence aborts a change that lacks votes" {

@@ -1,11 +1,11 @@
 // What a shard keeps on its disk: its versions, and the promises that it has made about them.
-import ./change { ChangeId, Outcome, Writes }
+import ./change { ChangeId, Outcome, Share }
 import ./history { History, Version }
 import ./pending { Pending, Proposed }
 import ./timing { Micros, Reading }
 
 // A change that this shard has voted for, and whose outcome it hasn't heard.
-data Prepared { proposal: Micros, writes: Writes }
+data Prepared { proposal: Micros, share: Share }
 
 type Histories = Map<Text, History>
 
@@ -16,21 +16,21 @@ pub type Shard {
   floor: Micros = 0,                          // Every proposal from now on will be above this.
   pub readonly proposals: Map<ChangeId, Micros> = Map(),
   pub readonly outcomes: Map<ChangeId, Outcome> = Map(),
-  // The writes that each vote was for. Once a change is decided, only proofs need them.
-  pub readonly voted_for: ProofOnly<SpecMap<ChangeId, Writes>> =
-    proof_only(SpecMap<ChangeId, Writes>()),
+  // What each vote was for. Once a change is decided, only proofs need that.
+  pub readonly voted_for: ProofOnly<SpecMap<ChangeId, Share>> =
+    proof_only(SpecMap<ChangeId, Share>()),
 }
   claim every id, prepared in @undecided {
     @proposals.get(id) == prepared.proposal
       and not @outcomes.has(id)
-      and identical(@voted_for.get(id), prepared.writes)
+      and identical(@voted_for.get(id), prepared.share)
   }
   claim every name: Text {
     every change: Proposed {
       @pending.has(name, change)
-        == (@undecided.get(change.1) is some(prepared)
-          and prepared.proposal == change.0
-          and prepared.writes.has(name))
+        == (@undecided.get(change.id) is some(prepared)
+          and prepared.proposed(change.id) == change
+          and prepared.share.writes.has(name))
     }
   }
   claim every id, _ in @proposals { @undecided.has(id) or @outcomes.has(id) }
@@ -41,8 +41,8 @@ pub type Shard {
     every version: Version {
       @holds(name, version)
         == (@outcomes.get(version.change) == :committed(version.timestamp)
-          and @voted_for.get(version.change) is some(writes)
-          and writes.get(name) == version.definition)
+          and @voted_for.get(version.change) is some(share)
+          and makes(share, name, version))
     }
   }
   // Once a read's answer is final, nothing changes it.
@@ -50,7 +50,7 @@ pub type Shard {
 
 pub type ReadResult =
   | answer(Version?)
-  | undecided(ChangeId)  // This change may yet commit at or before the timestamp.
+  | undecided(ChangeId)  // This change may yet take effect at or before the timestamp.
   | too_early            // The timestamp is surely still to come.
 
 pub fn Shard.new() -> Shard { Shard {} }
@@ -78,7 +78,7 @@ pub spec fn Shard.keeps_answers_of(self, earlier: Shard) -> Bool {
 
 // Votes for a change, and returns the lowest timestamp that it may take. If it's asked again, it
 // gives the same one.
-pub fn Shard.prepare(edit self, id: ChangeId, writes: Writes, now: Reading) -> Micros {
+pub fn Shard.prepare(edit self, id: ChangeId, share: Share, now: Reading) -> Micros {
   claim @proposals.get(id) == result
 
   // A new proposal can't be before the true time, if the clock is good. It's later than the clock
@@ -90,12 +90,13 @@ pub fn Shard.prepare(edit self, id: ChangeId, writes: Writes, now: Reading) -> M
   if @proposals.get(id) is some(earlier) { return earlier }
   proposal = max(now.latest, @floor + 1)
   @proposals[id] = proposal
-  @voted_for = proof_only(@voted_for.with_entry(id, writes))
+  @voted_for = proof_only(@voted_for.with_entry(id, share))
 
   // An abort can overtake the request to prepare.
   if not @outcomes.has(id) {
-    @undecided[id] = Prepared { proposal, writes }
-    @pending.add((proposal, id), writes)
+    prepared = Prepared { proposal, share }
+    @pending.add(prepared.proposed(id), share.writes)
+    @undecided[id] = prepared
   }
 
   proposal
@@ -104,7 +105,7 @@ pub fn Shard.prepare(edit self, id: ChangeId, writes: Writes, now: Reading) -> M
 // The items that a change would write here, if it's undecided.
 pub fn Shard.items_awaiting(self, id: ChangeId) -> List<Text> {
   prepared = @undecided.get(id) else return []
-  prepared.writes.keys()
+  prepared.share.writes.keys()
 }
 
 // Applies a change's outcome, unless it already has.
@@ -115,17 +116,17 @@ pub fn Shard.decide(edit self, id: ChangeId, outcome: Outcome) {
 
   // A commit stores all that was prepared.
   claim if (old @undecided).get(id) is some(held) and outcome is :committed(timestamp) {
-    every name, definition in held.writes {
-      @holds(name, Version { timestamp, change: id, definition })
+    every name, definition in held.share.writes {
+      @holds(name, Version { timestamp, change: id, definition, from: held.share.kind.from() })
     }
   }
 
   if @outcomes.has(id) { return }
   @outcomes[id] = outcome
   prepared = @undecided.swap_remove(id) else return
-  @pending.remove((prepared.proposal, id), prepared.writes)
+  @pending.remove(prepared.proposed(id), prepared.share.writes)
   if outcome is :committed(timestamp) {
-    add_versions(edit @histories, id, timestamp, prepared.writes)
+    add_versions(edit @histories, id, timestamp, prepared.share)
     @floor = max(@floor, timestamp)
   }
 }
@@ -141,7 +142,7 @@ pub fn Shard.read(edit self, name: Str, timestamp: Micros, now: Reading) -> Read
 
   claim (result is :too_early) == (timestamp > now.latest and timestamp > old @floor)
   claim if result is :undecided(id) {
-    @undecided.get(id) is some(held) and held.proposal <= timestamp and held.writes.has(name)
+    @undecided.get(id) is some(held) and held.may_alter(name, timestamp)
   }
 
   // Answering now would raise the floor, and so make the next changes wait longer.
@@ -152,14 +153,26 @@ pub fn Shard.read(edit self, name: Str, timestamp: Micros, now: Reading) -> Read
   if @pending.in_way_of(name, timestamp) is some(id) { return :undecided(id) }
 
   prove every id, prepared in @undecided {
-    @pending.has(name, (prepared.proposal, id)) == prepared.writes.has(name)
+    @pending.has(name, prepared.proposed(id)) == prepared.share.writes.has(name)
   }
 
   :answer(version_at(@histories, name, timestamp))
 }
 
+fn Prepared.proposed(self, id: ChangeId) -> Proposed {
+  Proposed { holds_from: @share.kind.takes_effect(@proposal), proposal: @proposal, id }
+}
+
 spec fn Prepared.may_alter(self, name: Str, timestamp: Micros) -> Bool {
-  @proposal <= timestamp and @writes.has(name)
+  @share.writes.has(name) and match @share.kind {
+    :ordinary => @proposal <= timestamp
+    :scheduled(from) => @proposal <= timestamp and from <= timestamp
+  }
+}
+
+// Whether a commit of the share gives the item a version with this definition and schedule.
+spec fn makes(share: Share, name: Str, version: Version) -> Bool {
+  share.writes.get(name) == version.definition and share.kind.from() == version.from
 }
 
 spec fn has_version(histories: Histories, name: Str, version: Version) -> Bool {
@@ -170,37 +183,38 @@ fn version_at(histories: Histories, name: Str, timestamp: Micros) -> Version? {
   (try histories.get(name)).at(timestamp)
 }
 
-fn add_versions(edit histories: Histories, change: ChangeId, timestamp: Micros, writes: Writes) {
+fn add_versions(edit histories: Histories, change: ChangeId, timestamp: Micros, share: Share) {
   claim every name: Text {
     every version: Version {
       has_version(histories, name, version)
         == (has_version(old histories, name, version)
           or (version.change == change
             and version.timestamp == timestamp
-            and writes.get(name) == version.definition))
+            and makes(share, name, version)))
     }
   }
 
   claim every name: Text {
     every time: Micros {
-      if time < timestamp or not writes.has(name) {
+      if time < share.kind.takes_effect(timestamp) or not share.writes.has(name) {
         version_at(histories, name, time) == version_at(old histories, name, time)
       }
     }
   }
 
-  for name, definition in writes {
+  for name, definition in share.writes {
     invariant every item: Text {
       every version: Version {
         has_version(histories, item, version)
           == (has_version(old histories, item, version)
             or (version.change == change
               and version.timestamp == timestamp
-              and writes.get(item) == version.definition
+              and makes(share, item, version)
               and not _rest.has(item)))
       }
     }
 
-    histories.get_or_insert(name, History()).add(Version { timestamp, change, definition })
+    added = Version { timestamp, change, definition, from: share.kind.from() }
+    histories.get_or_insert(name, History()).add(added)
   }
 }

@@ -1,13 +1,17 @@
+import ./change { Kind }
 import ./tariff
 
 const first = ChangeId { number: 1, coordinator: 0 }
 const second = ChangeId { number: 2, coordinator: 0 }
 
 fn around(time: Micros) -> Reading { Reading { earliest: time - 5, latest: time + 5 } }
-fn local_price() -> Writes { Map.of_pairs([("local", tariff.Definition.price(10))]) }
 
-fn found(change: ChangeId, timestamp: Micros) -> ReadResult {
-  :answer(Version { timestamp, change, definition: :price(10) })
+fn local_price(kind: Kind = :ordinary) -> Share {
+  Share { writes: Map.of_pairs([("local", tariff.Definition.price(10))]), kind }
+}
+
+fn found(change: ChangeId, timestamp: Micros, from: Micros? = none) -> ReadResult {
+  :answer(Version { timestamp, change, definition: :price(10), from })
 }
 
 test "a read waits only for a change that could alter it" {
@@ -54,4 +58,27 @@ test "an aborted change leaves no trace, even if the abort arrives first" {
   shard.decide(second, :aborted)
   _ = shard.prepare(second, local_price(), around(100))
   expect shard.read("local", 200, around(200)) == :answer(none)
+}
+
+test "a scheduled change holds no read and raises no proposal before its time" {
+  var shard = Shard()
+  expect shard.prepare(first, local_price(:scheduled(500)), around(100)) == 105
+  expect shard.read("local", 499, around(500)) == :answer(none)
+  expect shard.read("local", 500, around(500)) == :undecided(first)
+
+  shard = Shard()
+  _ = shard.prepare(first, local_price(:scheduled(500)), around(100))
+  shard.decide(first, :committed(110))
+  expect shard.read("local", 110, around(120)) == :answer(none)
+  expect shard.prepare(second, local_price(), around(120)) == 125
+}
+
+test "a scheduled change starts at the later of its time and its timestamp" {
+  (from, start) = each((100, 110), (110, 110), (111, 111))
+  var shard = Shard()
+  _ = shard.prepare(first, local_price(:scheduled(from)), around(100))
+  expect shard.read("local", 104, around(200)) == :answer(none)
+  shard.decide(first, :committed(110))
+  expect shard.read("local", start - 1, around(200)) == :answer(none)
+  expect shard.read("local", start, around(200)) == found(first, 110, from)
 }
