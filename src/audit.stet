@@ -1,6 +1,7 @@
 // Checks a finished run against the rules. It works from the scenario and the true times, and
 // shares no logic with the nodes.
 import ./bill { Bill }
+import ./fate { fates }
 import ./history { Version }
 import ./record { Record, Turn }
 import ./scenario { Scenario }
@@ -122,9 +123,9 @@ fn stale_reads(scenario: Scenario, record: Record) -> List<Text> {
 type Timelines = Map<Item, List<(Micros, Version)>>
 
 fn final_timelines(scenario: Scenario, record: Record) -> Timelines {
-  starts = commits(scenario, record).map(commit => {
-    from = scenario.changes[commit.number].change.kind.from() else commit.timestamp
-    (max(from, commit.timestamp), commit.timestamp, commit.number)
+  all = fates(scenario, record)
+  starts = commits(scenario, record).filter_map(commit => {
+    (try all[commit.number].start, commit.timestamp, commit.number)
   })
 
   var timelines = Timelines()

@@ -165,3 +165,12 @@ test "a bill has a scheduled change from its start, and no sooner" {
   if edit record.pricings[forged].bill is some(bill) { bill.price_version = wrong }
   expect breaches(:final_reads, scenario, record) == ["{name} got the wrong tariff"]
 }
+
+test "a bill can have a change whose withdrawal was too late, but not one that was in time" {
+  scenario = parser.parse(scheduled + "\nat 6s withdraw rise as undo via plans")
+  var record = Record.of_run(scenario, 1)
+  record.changes[3].outcome = :committed(5_000_001)
+  expect breaches(:final_reads, scenario, record) == []
+  record.changes[3].outcome = :committed(5_000_000)
+  expect breaches(:final_reads, scenario, record) == ["after got the wrong tariff"]
+}

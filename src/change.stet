@@ -9,21 +9,27 @@ pub ChangeId is Ordered
 // What a change writes on one shard, by name.
 pub type Writes = Map<Text, Definition>
 
-pub type Kind = ordinary | scheduled(from: Micros)
+// A scheduled change and its time. A withdrawal carries both, since it may reach a shard first.
+pub data Target { change: ChangeId, from: Micros }
+
+pub type Kind = ordinary | scheduled(from: Micros) | withdrawal(Target)
 
 pub fn Kind.from(self) -> Micros? {
   if self is :scheduled(from) { from } else { none }
 }
 
-// The earliest read that a change can alter, if it commits with this timestamp.
-pub fn Kind.takes_effect(self, timestamp: Micros) -> Micros {
+// The earliest read that a change can alter, if it commits with this timestamp. It's none for a
+// withdrawal that's too late.
+pub fn Kind.takes_effect(self, timestamp: Micros) -> Micros? {
   match self {
     :ordinary => timestamp
     :scheduled(from) => max(from, timestamp)
+    :withdrawal(target) => if timestamp <= target.from { target.from } else { none }
   }
 }
 
-// The shards that a change writes to are its participants.
+// The shards that a change writes to are its participants. A withdrawal has the writes that it
+// calls off.
 pub data Change { id: ChangeId, writes: Map<NodeId, Writes>, kind: Kind = :ordinary }
 
 // What one participant is asked to vote for.

@@ -1,5 +1,5 @@
-// Every committed version of one price or plan.
-import ./change { ChangeId }
+// Every committed version of one price or plan, but for those that were withdrawn.
+import ./change { ChangeId, Target }
 import ./tariff { Definition }
 import ./timing { Micros }
 
@@ -17,7 +17,13 @@ pub fn Version.is_newer_than(self, other: Version) -> Bool {
   (@start(), @timestamp, @change.number) > (other.start(), other.timestamp, other.change.number)
 }
 
-pub type History { pub readonly versions: List<Version> = [] }
+// What a withdrawal has to name to call this version off. It's none if it wasn't scheduled.
+pub fn Version.target(self) -> Target? { Target { change: @change, from: try @from } }
+
+pub type History {
+  pub readonly versions: List<Version> = [],
+  pub readonly withdrawn: Set<Target> = Set(),
+}
   claim every later in 0..@versions.size {
     every earlier in 0..later { not @versions[earlier].is_newer_than(@versions[later]) }
   }
@@ -42,16 +48,36 @@ fn History.count_up_to(self, timestamp: Micros) -> Int {
   @versions.partition_point(version => version.start() <= timestamp)
 }
 
-// Versions may be added in any order.
+// Versions may be added in any order, and one that's already withdrawn is left out.
 pub fn History.add(edit self, version: Version) {
   claim every other: Version {
-    @versions.has(other) == (other == version or (old @versions).has(other))
+    @versions.has(other)
+      == ((other == version and not @has_withdrawn(version)) or (old @versions).has(other))
   }
 
   claim every earlier: Micros {
     if earlier < version.start() { @at(earlier) == (old self).at(earlier) }
   }
 
+  if @has_withdrawn(version) { return }
   position = @versions.partition_point(other => version.is_newer_than(other))
   @versions.insert(position, version)
+}
+
+pub fn History.has_withdrawn(self, version: Version) -> Bool {
+  version.target() is some(target) and @withdrawn.has(target)
+}
+
+// Calls off a scheduled version, whether or not it has been added yet.
+pub fn History.withdraw(edit self, target: Target) {
+  claim every other: Version {
+    @versions.has(other) == ((old @versions).has(other) and other.target() != target)
+  }
+
+  claim every earlier: Micros {
+    if earlier < target.from { @at(earlier) == (old self).at(earlier) }
+  }
+
+  @withdrawn.add(target)
+  @versions.retain(version => version.target() != target)
 }

@@ -1,6 +1,6 @@
 // Reads a scenario. README.md describes its lines.
 import ./bill { Call }
-import ./change { Change, ChangeId, Kind, Writes }
+import ./change { Change, ChangeId, Kind, Target, Writes }
 import ./drift { max_drift }
 import ./fields { Fields, refuse, signed_time, unsigned_time }
 import ./scenario { Event, NamedChange, Pricing, Scenario, ShardSetup, max_percent }
@@ -15,7 +15,7 @@ type Parser {
   scenario: Scenario = Scenario {},
   shards: Map<Text, NodeId> = Map(),
   items: Map<Text, (ItemKind, Item)> = Map(),
-  change_names: Set<Text> = Set(),
+  change_ids: Map<Text, ChangeId> = Map(),
   calls: Map<Text, Call> = Map(),
   total_jumps: Micros = 0,
 }
@@ -96,6 +96,7 @@ fn Parser.event(edit self, time: Micros, words: [Str]) -> Event {
 
       @add_change(name, @shard(via), :scheduled(from), words[7..])
     }
+    ["withdraw", target, "as", name, "via", via] => @add_withdrawal(name, @shard(via), target)
     ["call", name, "via", via, ":", ..] => {
       @add_call(name, time, words[5..])
       @add_pricing(name, time, @shard(via))
@@ -109,19 +110,18 @@ fn Parser.event(edit self, time: Micros, words: [Str]) -> Event {
 }
 
 table event_form(keyword: Str) -> Str {
-  "change"  => "change NAME via SHARD [from TIME]: WRITE; WRITE..."
-  "call"    => "call NAME via SHARD: plan PLAN seconds N [started TIME]"
-  "reprice" => "reprice CALL via SHARD"
-  "crash"   => "crash SHARD for TIME"
-  "isolate" => "isolate SHARD for TIME"
-  "jump"    => "jump SHARD by TIME"
-  else      => "and then change, call, reprice, crash, isolate or jump"
+  "change"   => "change NAME via SHARD [from TIME]: WRITE; WRITE..."
+  "withdraw" => "withdraw CHANGE as NAME via SHARD"
+  "call"     => "call NAME via SHARD: plan PLAN seconds N [started TIME]"
+  "reprice"  => "reprice CALL via SHARD"
+  "crash"    => "crash SHARD for TIME"
+  "isolate"  => "isolate SHARD for TIME"
+  "jump"     => "jump SHARD by TIME"
+  else       => "and then change, withdraw, call, reprice, crash, isolate or jump"
 }
 
 fn Parser.add_change(edit self, name: Str, coordinator: NodeId, kind: Kind, words: [Str]) -> Event {
-  if @change_names.has(name) { refuse("there's already a change '{name}'") }
-  @change_names.add(fields.name(name))
-
+  id = @new_change_id(name, coordinator)
   var writes = Map<NodeId, Writes>()
   for write in words.split_where(word => word == ";") {
     [target, ..] = write else refuse("expected a plan or a price to change")
@@ -131,9 +131,34 @@ fn Parser.add_change(edit self, name: Str, coordinator: NodeId, kind: Kind, word
     on_shard[target] = @definition(item_kind, write[1..])
   }
 
-  id = ChangeId { number: @scenario.changes.size, coordinator }
   @scenario.changes.push(NamedChange { name, change: Change { id, writes, kind } })
   :change(id.number)
+}
+
+fn Parser.add_withdrawal(edit self, name: Str, coordinator: NodeId, target_name: Str) -> Event {
+  target =
+    @target(target_name) else refuse("no scheduled change '{target_name}' comes before this line")
+  id = @new_change_id(name, coordinator)
+  change = Change {
+    ..@scenario.changes[target.change.number].change,
+    id,
+    kind: :withdrawal(target),
+  }
+
+  @scenario.changes.push(NamedChange { name, change })
+  :change(id.number)
+}
+
+fn Parser.target(self, name: Str) -> Target? {
+  id = try @change_ids.get(name)
+  Target { change: id, from: try @scenario.changes[id.number].change.kind.from() }
+}
+
+fn Parser.new_change_id(edit self, name: Str, coordinator: NodeId) -> ChangeId {
+  if @change_ids.has(name) { refuse("there's already a change '{name}'") }
+  id = ChangeId { number: @scenario.changes.size, coordinator }
+  @change_ids[fields.name(name)] = id
+  id
 }
 
 fn Parser.definition(self, kind: ItemKind, words: [Str]) -> Definition {

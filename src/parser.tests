@@ -110,3 +110,39 @@ test "a change can be scheduled for its line's time, and not a microsecond soone
   expect complaint("at 1s change x via a from 999999us: local rate 1")
     == "'x' can't be scheduled for before its line's time"
 }
+
+const rise = "at 1s change rise via a from 9s: local rate 1; basic price local\n"
+
+test "a withdrawal has its change's shards, and may come first in time" {
+  parsed = parse(shards + rise + "at 0s withdraw rise as undo via b")
+  expect parsed.events[1] == (0, :change(1))
+  expect parsed.changes[1].change == Change {
+    id: ChangeId { number: 1, coordinator: 1 },
+    writes: parsed.changes[0].change.writes,
+    kind: :withdrawal(Target { change: ChangeId { number: 0, coordinator: 0 }, from: 9_000_000 }),
+  }
+}
+
+fn complaint_after_undo(event: Str) -> Text {
+  complaint(
+    rise + """
+      at 1s change cut via a: local rate 1
+      at 2s withdraw rise as undo via a
+      at 3s {event}
+      at 0s change below via a from 9s: local rate 1
+      """
+  )
+}
+
+test complaint_after_undo {
+  "withdraw rise as again via a"    => "accepted"
+  "withdraw rise via a"             => "expected at TIME withdraw CHANGE as NAME via SHARD"
+  "withdraw cut as x via a"         => "no scheduled change 'cut' comes before this line"
+  "withdraw undo as x via a"        => "no scheduled change 'undo' comes before this line"
+  "withdraw below as x via a"       => "no scheduled change 'below' comes before this line"
+  "withdraw x as x via a"           => "no scheduled change 'x' comes before this line"
+  "withdraw rise as cut via a"      => "there's already a change 'cut'"
+  "withdraw rise as undo via a"     => "there's already a change 'undo'"
+  "change undo via a: local rate 1" => "there's already a change 'undo'"
+  "withdraw rise as x! via a"       => "'x!' isn't a name: use ASCII letters, digits, - and _"
+}

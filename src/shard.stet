@@ -1,5 +1,5 @@
 // What a shard keeps on its disk: its versions, and the promises that it has made about them.
-import ./change { ChangeId, Outcome, Share }
+import ./change { ChangeId, Outcome, Share, Target, Writes }
 import ./history { History, Version }
 import ./pending { Pending, Proposed }
 import ./timing { Micros, Reading }
@@ -95,14 +95,14 @@ pub fn Shard.prepare(edit self, id: ChangeId, share: Share, now: Reading) -> Mic
   // An abort can overtake the request to prepare.
   if not @outcomes.has(id) {
     prepared = Prepared { proposal, share }
-    @pending.add(prepared.proposed(id), share.writes)
+    if prepared.proposed(id) is some(change) { @pending.add(change, share.writes) }
     @undecided[id] = prepared
   }
 
   proposal
 }
 
-// The items that a change would write here, if it's undecided.
+// The items that a change would write or withdraw here, if it's undecided.
 pub fn Shard.items_awaiting(self, id: ChangeId) -> List<Text> {
   prepared = @undecided.get(id) else return []
   prepared.share.writes.keys()
@@ -124,10 +124,14 @@ pub fn Shard.decide(edit self, id: ChangeId, outcome: Outcome) {
   if @outcomes.has(id) { return }
   @outcomes[id] = outcome
   prepared = @undecided.swap_remove(id) else return
-  @pending.remove(prepared.proposed(id), prepared.share.writes)
-  if outcome is :committed(timestamp) {
-    add_versions(edit @histories, id, timestamp, prepared.share)
-    @floor = max(@floor, timestamp)
+  share = prepared.share
+  if prepared.proposed(id) is some(change) { @pending.remove(change, share.writes) }
+  :committed(timestamp) = outcome else return
+  @floor = max(@floor, timestamp)
+  match share.kind {
+    :ordinary | :scheduled(_) => add_versions(edit @histories, id, timestamp, share)
+    :withdrawal(_) if share.kind.takes_effect(timestamp) is none => {}
+    :withdrawal(target) => withdraw_versions(edit @histories, target, share.writes)
   }
 }
 
@@ -153,20 +157,24 @@ pub fn Shard.read(edit self, name: Str, timestamp: Micros, now: Reading) -> Read
   if @pending.in_way_of(name, timestamp) is some(id) { return :undecided(id) }
 
   prove every id, prepared in @undecided {
-    @pending.has(name, prepared.proposed(id)) == prepared.share.writes.has(name)
+    if prepared.proposed(id) is some(change) {
+      @pending.has(name, change) == prepared.share.writes.has(name)
+    }
   }
 
   :answer(version_at(@histories, name, timestamp))
 }
 
-fn Prepared.proposed(self, id: ChangeId) -> Proposed {
-  Proposed { holds_from: @share.kind.takes_effect(@proposal), proposal: @proposal, id }
+// Returns none for a withdrawal that's sure to be too late, which is in no read's way.
+fn Prepared.proposed(self, id: ChangeId) -> Proposed? {
+  Proposed { holds_from: try @share.kind.takes_effect(@proposal), proposal: @proposal, id }
 }
 
 spec fn Prepared.may_alter(self, name: Str, timestamp: Micros) -> Bool {
   @share.writes.has(name) and match @share.kind {
     :ordinary => @proposal <= timestamp
     :scheduled(from) => @proposal <= timestamp and from <= timestamp
+    :withdrawal(target) => @proposal <= target.from <= timestamp
   }
 }
 
@@ -196,7 +204,7 @@ fn add_versions(edit histories: Histories, change: ChangeId, timestamp: Micros, 
 
   claim every name: Text {
     every time: Micros {
-      if time < share.kind.takes_effect(timestamp) or not share.writes.has(name) {
+      if time < max(timestamp, share.kind.from() else timestamp) or not share.writes.has(name) {
         version_at(histories, name, time) == version_at(old histories, name, time)
       }
     }
@@ -217,4 +225,8 @@ fn add_versions(edit histories: Histories, change: ChangeId, timestamp: Micros, 
     added = Version { timestamp, change, definition, from: share.kind.from() }
     histories.get_or_insert(name, History()).add(added)
   }
+}
+
+fn withdraw_versions(edit histories: Histories, target: Target, writes: Writes) {
+  for name, _ in writes { histories.get_or_insert(name, History()).withdraw(target) }
 }

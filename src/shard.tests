@@ -82,3 +82,44 @@ test "a scheduled change starts at the later of its time and its timestamp" {
   expect shard.read("local", start - 1, around(200)) == :answer(none)
   expect shard.read("local", start, around(200)) == found(first, 110, from)
 }
+
+fn withdrawal_from_500() -> Share {
+  local_price(:withdrawal(Target { change: first, from: 500 }))
+}
+
+test "a withdrawal in time stops a change that's committed, undecided or not yet heard of" {
+  (outcome, answer) = each(
+    (Outcome.committed(500), ReadResult.answer(none)),
+    (Outcome.committed(501), found(first, 600, 500)),
+    (Outcome.aborted, found(first, 600, 500)),
+  )
+
+  var shard = Shard()
+  _ = shard.prepare(second, withdrawal_from_500(), around(100))
+  turn = each(0..3)
+  if turn == 0 { shard.decide(second, outcome) }
+  _ = shard.prepare(first, local_price(:scheduled(500)), around(100))
+  if turn == 1 { shard.decide(second, outcome) }
+  shard.decide(first, :committed(600))
+  if turn == 2 { shard.decide(second, outcome) }
+  expect shard.read("local", 600, around(600)) == answer
+}
+
+test "a withdrawal holds only reads of its items from their time, and only if it may be in time" {
+  (time, at_500) = each((495, ReadResult.undecided(second)), (496, ReadResult.answer(none)))
+  var shard = Shard()
+  _ = shard.prepare(second, withdrawal_from_500(), around(time))
+  expect shard.read("local", 499, around(600)) == :answer(none)
+  expect shard.read("local", each(500, 600), around(600)) == at_500
+  expect shard.read("abroad", 500, around(600)) == :answer(none)
+}
+
+test "a clock that falls back can't withdraw a change that has been read" {
+  var shard = Shard()
+  _ = shard.prepare(first, local_price(:scheduled(500)), around(100))
+  shard.decide(first, :committed(110))
+  expect shard.read("local", 500, around(500)) == found(first, 110, 500)
+  expect shard.prepare(second, withdrawal_from_500(), around(200)) == 501
+  shard.decide(second, :committed(501))
+  expect shard.read("local", 500, around(200)) == found(first, 110, 500)
+}
