@@ -67,6 +67,25 @@ test "bad input exits with 2" with scenarios {
   })
 }
 
+test "a withdrawal can't be withdrawn" with scenarios {
+  input = """
+    shard p holds plans basic
+    shard h holds prices local
+    shard c holds prices spare
+    at 0s change launch via p: basic price local; local rate 10
+    at 1s change rise via c from 1s: local rate 12
+    at 2s withdraw rise as undo via c
+    at 3s withdraw undo as redo via c
+    """
+
+  with_tool(() => {
+    expect run_command("run -", input: input) == CommandResult {
+      exit_code: 2,
+      stderr: "tariffs: line 7: no scheduled change 'undo' comes before this line\n",
+    }
+  })
+}
+
 test "a trace shows a read waiting through a crash" with scenarios {
   with_tool(() => {
     printed = run_command("trace crash").stdout

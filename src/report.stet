@@ -1,6 +1,8 @@
 // Writes up a run: its timestamps, waits and priced calls, and whether the rules held.
 import unicode { format_table }
 import ./audit { Rule }
+import ./change { ChangeId }
+import ./fate { fates }
 import ./history { Version }
 import ./protocol { Hold }
 import ./record { ChangeRecord, PricingRecord, Record }
@@ -11,7 +13,12 @@ pub data Report { text: Text, rules_held: Bool }
 
 pub fn Report.new(scenario: Scenario, record: Record) -> Report {
   var text = "Times are in milliseconds.\n\n"
-  text += change_table(scenario, record) + "\n" + call_table(scenario, record) + "\n"
+  text += change_table(scenario, record) + "\n"
+  if scenario.changes.any(named => named.change.kind is :scheduled(_)) {
+    text += schedule_table(scenario, record) + "\n"
+  }
+
+  text += call_table(scenario, record) + "\n"
   text += clock_lines(scenario, record)
 
   var rules_held = true
@@ -51,6 +58,30 @@ fn change_row(scenario: Scenario, name: Str, change: ChangeRecord) -> List<Text>
     in_ms(change.finished_at),
     listed(proposals.sorted()),
   ]
+}
+
+fn schedule_table(scenario: Scenario, record: Record) -> Text {
+  var rows: List<List<Text>> = [
+    ["scheduled", "from", "starts", "late by", "withdrawn by", "too late"],
+  ]
+  for number, fate in fates(scenario, record) {
+    from = scenario.changes[number].change.kind.from() else continue
+    why_never = if record.changes[number].outcome == :aborted { "aborted" } else { "withdrawn" }
+    rows.push([
+      scenario.changes[number].name,
+      in_ms(from),
+      fate.start.map(start => in_ms(start)) else why_never,
+      if fate.start is some(start) and start > from { in_ms(start - from) } else { "-" },
+      change_names(scenario, fate.withdrawn_by),
+      change_names(scenario, fate.too_late),
+    ])
+  }
+
+  format_table(rows, [:left, :right, :right, :right])
+}
+
+fn change_names(scenario: Scenario, ids: [ChangeId]) -> Text {
+  listed(ids.map(id => "{scenario.change_name(id)}"))
 }
 
 fn call_table(scenario: Scenario, record: Record) -> Text {
