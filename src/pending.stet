@@ -1,18 +1,10 @@
 // A shard's undecided changes, by the items that they write, so that a read needn't look at the
 // rest.
-import sorted { SortedMap }
 import ./change { ChangeId, Writes }
+import ./proposals { Proposals, Proposed }
 import ./timing { Micros }
 
-pub data Proposed {
-  holds_from: Micros,  // The earliest read that the change may alter.
-  proposal: Micros,    // The lowest timestamp that it may take.
-  id: ChangeId,
-}
-
-pub Proposed is Ordered
-
-pub type Pending { by_item: Map<Text, SortedMap<Proposed, ()>> = Map() }
+pub type Pending { by_item: Map<Text, Proposals> = Map() }
   claim every _, changes in @by_item { changes.is_valid() }
 
 pub fn Pending.new() -> Pending {
@@ -27,21 +19,17 @@ pub spec fn Pending.has(self, name: Str, change: Proposed) -> Bool {
   @by_item.get(name) is some(changes) and changes.has(change)
 }
 
-// Returns a change that could alter a read of the item at the timestamp, if there's any.
-pub fn Pending.in_way_of(self, name: Str, timestamp: Micros) -> ChangeId? {
-  claim if result is some(id) {
-    any change: Proposed {
-      @has(name, change) and change.id == id and change.holds_from <= timestamp
+// Returns a change that could alter a read of the item at the timestamp, if there's any. It's the
+// one with the lowest proposal.
+pub fn Pending.in_way_of(self, name: Str, timestamp: Micros) -> Proposed? {
+  claim if result is some(found) { @has(name, found) and found.holds_from <= timestamp }
+  claim every other: Proposed {
+    if @has(name, other) and other.holds_from <= timestamp {
+      result is some(found) and found.proposal <= other.proposal
     }
   }
 
-  claim every other: Proposed {
-    if @has(name, other) and other.holds_from <= timestamp { result is not none }
-  }
-
-  first = (try (try @by_item.get(name)).first()).key
-  prove @has(name, first)
-  if first.holds_from <= timestamp { first.id } else { none }
+  (try @by_item.get(name)).lowest_holding(timestamp)
 }
 
 pub fn Pending.add(edit self, change: Proposed, writes: Writes) {
@@ -61,7 +49,7 @@ pub fn Pending.add(edit self, change: Proposed, writes: Writes) {
       }
     }
 
-    _ = @by_item.get_or_insert(name, SortedMap.new()).put(change, ())
+    @by_item.get_or_insert(name, :empty).add(change)
   }
 }
 
@@ -83,6 +71,6 @@ pub fn Pending.remove(edit self, change: Proposed, writes: Writes) {
       }
     }
 
-    if edit @by_item.get(name) is some(changes) { _ = changes.remove(change) }
+    if edit @by_item.get(name) is some(changes) { changes.remove(change) }
   }
 }

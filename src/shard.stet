@@ -1,7 +1,8 @@
 // What a shard keeps on its disk: its versions, and the promises that it has made about them.
 import ./change { ChangeId, Outcome, Share, Target, Writes }
 import ./history { History, Version }
-import ./pending { Pending, Proposed }
+import ./pending { Pending }
+import ./proposals { Proposed }
 import ./timing { Micros, Reading }
 
 // A change that this shard has voted for, and whose outcome it hasn't heard.
@@ -154,7 +155,7 @@ pub fn Shard.read(edit self, name: Str, timestamp: Micros, now: Reading) -> Read
 
   // The floor rises even if the read has to wait, so that newer changes can't hold it up too.
   @floor = max(@floor, timestamp)
-  if @pending.in_way_of(name, timestamp) is some(id) { return :undecided(id) }
+  if @pending.in_way_of(name, timestamp) is some(lowest) { return :undecided(lowest.id) }
 
   prove every id, prepared in @undecided {
     if prepared.proposed(id) is some(change) {

@@ -123,3 +123,11 @@ test "a clock that falls back can't withdraw a change that has been read" {
   shard.decide(second, :committed(501))
   expect shard.read("local", 500, around(200)) == found(first, 110, 500)
 }
+
+test "a read is held by the lowest proposal in its way, whichever would start first" {
+  var shard = Shard()
+  _ = shard.prepare(second, local_price(:scheduled(500)), around(100))
+  _ = shard.prepare(first, local_price(), around(200))
+  expect shard.read("local", 499, around(500)) == :undecided(first)
+  expect shard.read("local", 500, around(500)) == :undecided(second)
+}
