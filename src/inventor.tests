@@ -1,6 +1,7 @@
 // Invented scenarios have many changes, calls and faults under way at once.
 import ./audit { Rule }
 import ./bill { Call }
+import ./fate { fates }
 import ./parser
 import ./record { Record }
 import ./scenario { Percent, Pricing, Scenario }
@@ -10,9 +11,9 @@ import ./timing
 
 type FewShards = Int where 2 <= it <= 5
 
-fn invented(seed: Int, shards: FewShards, bad_clocks: Bool) -> Scenario {
+fn invented(seed: Int, shards: FewShards, bad_clocks: Bool, schedules: Bool = false) -> Scenario {
   var text = ""
-  invent(Recipe { seed, shards, events: 60, bad_clocks }, line => text += "{line}\n")
+  invent(Recipe { seed, shards, events: 60, bad_clocks, schedules }, line => text += "{line}\n")
   parser.parse(text)
 }
 
@@ -27,25 +28,41 @@ test "with good clocks every rule holds" (
   repeat: Percent,
   jitter: u16,
 ) {
-  var scene = invented(seed, shards, false)
+  var scene = invented(seed, shards, false, each(false, true))
   (scene.network.repeat, scene.network.jitter) = (repeat, jitter)
   scene.network.loss = loss / 2  // test/limits.sh tries the worst network, which takes longer.
   expect broken_rules(scene, Record.of_run(scene, seed)) == []
 }
 
 test "bad clocks can only break the rules about real time" (seed: Int, shards: FewShards) {
-  scene = invented(seed, shards, true)
+  scene = invented(seed, shards, true, each(false, true))
   expect broken_rules(scene, Record.of_run(scene, seed)).all(rule => rule is :real_order | :hidden)
 }
 
-// A slow model: the last committed write at or before the time, found by looking at every change.
+fn is_withdrawn(scene: Scenario, run: Record, number: Int, from: Int) -> Bool {
+  scene.changes.any(named => {
+    named.change.kind is :withdrawal(target)
+      and target.change.number == number
+      and run.changes[named.change.id.number].timestamp() is some(timestamp)
+      and timestamp <= from
+  })
+}
+
+// A slow model: the last committed write to start by the time, found by looking at every change.
 fn in_force(scene: Scenario, run: Record, item: Item, time: Int) -> Definition? {
-  var latest = 0, found: Definition? = none
+  var latest = (0, 0), found: Definition? = none
   for number, named in scene.changes {
     writes = named.change.writes.get(item.shard) else continue
+    definition = writes.get(item.name) else continue
     timestamp = run.changes[number].timestamp() else continue
-    if writes.get(item.name) is some(definition) and latest <= timestamp <= time {
-      (latest, found) = (timestamp, definition)
+    start = match named.change.kind {
+      :ordinary => timestamp
+      :scheduled(from) if not is_withdrawn(scene, run, number, from) => max(from, timestamp)
+      else => continue
+    }
+
+    if start <= time and latest <= (start, timestamp) {
+      (latest, found) = ((start, timestamp), definition)
     }
   }
 
@@ -62,7 +79,7 @@ fn model_cents(scene: Scenario, run: Record, pricing: Int) -> Int? {
 }
 
 test "every call costs what a plain model says" (seed: Int, shards: FewShards, bad_clocks: Bool) {
-  scene = invented(seed, shards, bad_clocks)
+  scene = invented(seed, shards, bad_clocks, each(false, true))
   run = Record.of_run(scene, seed)
   for id, pricing in run.pricings {
     expect pricing.bill is some(bill) and bill.cents() == model_cents(scene, run, id)
@@ -78,18 +95,19 @@ fn read_afterward(edit scene: Scenario, item: Item, timestamp: Int) {
 }
 
 // The invented calls read only some of what's written, so this reads all of it.
-test "every committed write shows from its timestamp on, and no aborted one does" (
+test "every committed write shows from its start on, and no aborted or withdrawn one does" (
   seed: Int,
   shards: FewShards,
   bad_clocks: Bool,
 ) {
-  var scene = invented(seed, shards, bad_clocks)
+  var scene = invented(seed, shards, bad_clocks, each(false, true))
   for number, change in Record.of_run(scene, seed).changes {
     timestamp = change.timestamp() else change.finished_at
+    var times: List<Int> = [timestamp - 1, timestamp]
+    if scene.changes[number].change.kind is :scheduled(from) { times += [from - 1, from] }
     for shard, writes in copy scene.changes[number].change.writes {
       for name, _ in writes {
-        read_afterward(edit scene, Item { shard, name }, timestamp - 1)
-        read_afterward(edit scene, Item { shard, name }, timestamp)
+        for time in times { read_afterward(edit scene, Item { shard, name }, time) }
       }
     }
   }
@@ -109,7 +127,7 @@ test "each change ends once, on just its own shards, and each call is priced onc
   shards: FewShards,
   bad_clocks: Bool,
 ) {
-  scene = invented(seed, shards, bad_clocks)
+  scene = invented(seed, shards, bad_clocks, each(false, true))
   var finished = List<Int>(), applied = List<(Int, Int)>(), priced = List<Int>()
   simulation.run(scene, seed, entry => match entry.what {
     :told(:finished(id, _)) => finished.push(id.number)
@@ -133,7 +151,7 @@ test "the trace has the step that sent each message, and each that set a commit 
   shards: FewShards,
   bad_clocks: Bool,
 ) {
-  var scene = invented(seed, shards, bad_clocks)
+  var scene = invented(seed, shards, bad_clocks, each(false, true))
   (scene.network.repeat, scene.network.jitter) = (0, 0)  // So an arrival says when it was sent.
   var entries = List<simulation.Entry>()
   simulation.run(scene, seed, entry => entries.push(entry))
@@ -179,4 +197,32 @@ test "invented runs reach commits, aborts, held reads and wrong orders" {
   }
 
   expect commits > 5 * aborts and aborts > 0 and held > 0 and misordered > 0
+}
+
+test "schedules only add lines, even with no other events" (seed: Int, events: u8) {
+  recipe = Recipe { seed, events: each(0, events), bad_clocks: false, schedules: false }
+  var plain = "", scheduled = ""
+  invent(recipe, line => plain += "{line}\n")
+  invent(Recipe { ..recipe, schedules: true }, line => scheduled += "{line}\n")
+  expect scheduled.starts_with(plain) and not plain.contains(" from ")
+  expect parser.parse(scheduled).changes.any(named => named.change.kind is :withdrawal(_))
+}
+
+test "invented schedules start on time and late, are withdrawn in time and late, and hold reads" {
+  var on_time = 0, late = 0, withdrawn = 0, too_late = 0, held = 0
+  for seed in 0..5 {
+    scene = invented(seed, 4, false, true)
+    run = Record.of_run(scene, seed)
+    for number, fate in fates(scene, run) {
+      from = scene.changes[number].change.kind.from() else continue
+      if fate.start == from { on_time += 1 } else if fate.start is not none { late += 1 }
+      withdrawn += fate.withdrawn_by.size
+      too_late += fate.too_late.size
+      for id in fate.withdrawn_by {
+        held += run.pricings.count(pricing => pricing.holds.has(:undecided(id)))
+      }
+    }
+  }
+
+  expect [on_time, late, withdrawn, too_late].all(count => count >= 5) and held > 0
 }

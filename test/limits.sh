@@ -77,3 +77,25 @@ test "$(grep -c 'local@c20000 ' out)" = 20000
 } > patient
 timeout 60 "$PROGRAM" run patient > out
 grep -q '^c40000 .* 63472001041.022 ' out
+
+# Prints 10,000 changes scheduled on one price, latest first, a withdrawal of every other one, and
+# 100,000 calls among their starts. Both kinds of change are handed to c at the given time.
+schedules() {
+  shards
+  echo 'shard c holds prices'
+  seq 19999 -1 10000 | sed "s/.*/at $1 change c& via c from &0ms: local rate &/"
+  seq 10001 2 19999 | sed "s/.*/at $1 withdraw c& as w& via c/"
+  seq 100000 199999 | sed 's/.*/at &ms call k& via a: plan basic seconds 1/'
+}
+
+schedules 1s > scheduled
+timeout 60 "$PROGRAM" run scheduled > out
+test "$(grep -c ' withdrawn  *-  w' out)" = 5000
+test "$(grep -c 'local@c1...[02468] ' out)" = 100000
+test "$(grep -c '^k1500[01]. .*local@c15000 ' out)" = 20
+
+# They're all stuck behind their crashed coordinator, so each call has thousands of them in its way,
+# and thousands more that aren't.
+{ schedules 99s; echo 'at 99005ms crash c for 101s'; } > stuck_schedules
+timeout 60 "$PROGRAM" run stuck_schedules > out
+test "$(grep -c 'local@c1...[02468] ' out)" = 100000

@@ -16,3 +16,9 @@ code=0
 echo nonsense | "$PROGRAM" run - 2> err || code=$?
 test "$code" = 2
 grep -q 'line 1' err
+
+# Without --schedules, a seed gives the scenario that it always has.
+test "$("$PROGRAM" invent --seed 7 --bad-clocks --events 300 | cksum)" = '2100459610 19864'
+
+"$PROGRAM" invent --schedules | "$PROGRAM" run - > out
+grep -q '^scheduled .* too late$' out
