@@ -3,7 +3,7 @@
 part guarantees
 
 import ./bill { Bill, Call }
-import ./change { Change, ChangeId, Outcome }
+import ./change { Change, ChangeId, Outcome, Target }
 import ./history { Version }
 import ./node { Node, Prompt }
 import ./protocol { Action, Message, Notice, PricingId, Query, Timer }
@@ -102,6 +102,32 @@ pub spec fn Cluster.has_written(self, item: Item, version: Version) -> Bool {
     and change.kind == if version.from is some(from) { :scheduled(from) } else { :ordinary }
 }
 
+// Whether this withdrawal of the target's write has committed in time. It too asks only the
+// coordinator.
+pub spec fn Cluster.withdraws(self, id: ChangeId, item: Item, target: Target) -> Bool {
+  @nodes.get(id.coordinator) is some(node)
+    and node.rounds.get(id) is some(round)
+    and round.stage is :decided(:committed(timestamp))
+    and timestamp <= target.from
+    and round.change.kind == :withdrawal(target)
+    and round.change.definition_of(item) is not none
+}
+
+pub spec fn Cluster.has_withdrawn(self, item: Item, version: Version) -> Bool {
+  version.from is some(from) and any id: ChangeId {
+    @withdraws(id, item, Target { change: version.change, from })
+  }
+}
+
+// Whether a committed change wrote this version, and it starts at or before the time.
+pub spec fn Cluster.starts_by(self, item: Item, version: Version, time: Micros) -> Bool {
+  @has_written(item, version) and start_of(version) <= time and not @has_withdrawn(item, version)
+}
+
+pub spec fn start_of(version: Version) -> Micros {
+  if version.from is some(from) and from > version.timestamp { from } else { version.timestamp }
+}
+
 pub spec fn Cluster.has_ended(self, id: ChangeId, outcome: Outcome) -> Bool {
   id.coordinator < @nodes.size and @nodes[id.coordinator].has_decided(id, outcome)
 }
@@ -119,14 +145,13 @@ pub spec fn Cluster.is_final(self, item: Item, timestamp: Micros, version: Versi
 // Whether this is the last version to start by the timestamp, of all that committed changes wrote
 // to the item. It's stated without the shards' state or their code, so that it can judge them.
 pub spec fn Cluster.is_in_force(self, item: Item, timestamp: Micros, answer: Version?) -> Bool {
-  (if answer is some(found) { @has_written(item, found) and found.start() <= timestamp })
-    and every other: Version {
-      if @has_written(item, other) and other.start() <= timestamp {
-        answer is some(found)
-          and (other.start(), other.timestamp, other.change.number)
-            <= (found.start(), found.timestamp, found.change.number)
-      }
+  (if answer is some(found) { @starts_by(item, found, timestamp) }) and every other: Version {
+    if @starts_by(item, other, timestamp) {
+      answer is some(found)
+        and (start_of(other), other.timestamp, other.change.number)
+          <= (start_of(found), found.timestamp, found.change.number)
     }
+  }
 }
 
 pub spec fn Cluster.keeps_answers_of(self, earlier: Cluster) -> Bool {

@@ -39,19 +39,68 @@ pub proof fn reads_miss_nothing(
 
   prove later.is_final(item, timestamp, answer)
 
-  if answer is some(seen) { stores_what_was_written(later, item, seen) }
+  if answer is some(seen) { holds_what_starts(later, item, timestamp, answer, seen) }
   prove every version: Version {
-    if later.has_written(item, version) and version.start() <= timestamp {
+    if later.starts_by(item, version, timestamp) {
       later.nodes[item.shard].shard.holds(item.name, version)
     }
   } by {
-    // Its shard voted for it, so the answer wouldn't be final if the shard hadn't heard the
-    // outcome.
-    no_proposal_is_higher(later, version.change, version.timestamp)
-    voted_for_the_writes(later, version.change, item.shard)
-    prove later.nodes[item.shard].shard.outcomes.has(version.change)
-    stores_what_was_written(later, item, version)
+    holds_what_starts(later, item, timestamp, answer, version)
   }
+}
+
+// Up to a final answer's timestamp, a shard holds just the versions that start.
+proof fn holds_what_starts(
+  cluster: Cluster,
+  item: Item,
+  timestamp: Micros,
+  answer: Version?,
+  version: Version,
+) {
+  require cluster.is_final(item, timestamp, answer) and start_of(version) <= timestamp
+
+  spec shard = cluster.nodes[item.shard].shard
+  claim shard.holds(item.name, version) == cluster.starts_by(item, version, timestamp)
+
+  stores_what_was_written(cluster, item, version)
+  if cluster.has_written(item, version) {
+    has_heard(cluster, item, timestamp, answer, version.change, version.timestamp)
+  }
+
+  if version.target() is some(target) {
+    withdraws_only_as_told(cluster, item, target)
+    prove every id: ChangeId {
+      if cluster.withdraws(id, item, target) { shard.withdraws(id, item.name, target) }
+    } by {
+      if cluster.nodes[id.coordinator].rounds[id].stage is :decided(:committed(stamp)) {
+        has_heard(cluster, item, timestamp, answer, id, stamp)
+      }
+
+      agrees_on_withdrawal(cluster, id, item, target)
+    }
+  }
+}
+
+// A shard voted for each committed change to its item, so an answer isn't final until the shard has
+// heard the outcome of every one that takes effect by then.
+proof fn has_heard(
+  cluster: Cluster,
+  item: Item,
+  timestamp: Micros,
+  answer: Version?,
+  id: ChangeId,
+  stamp: Micros,
+) {
+  require cluster.is_final(item, timestamp, answer) and cluster.has_committed(id, stamp)
+  require cluster.change(id) is some(change)
+    and change.definition_of(item) is not none
+    and change.kind.takes_effect(stamp) is some(time)
+    and time <= timestamp
+
+  claim cluster.nodes[item.shard].shard.outcomes.has(id)
+
+  no_proposal_is_higher(cluster, id, stamp)
+  voted_for_the_writes(cluster, id, item.shard)
 }
 
 // A bill has the plan that was in force when its call started, and that plan's price at that time.
@@ -88,6 +137,55 @@ pub proof fn no_bill_is_premature(cluster: Cluster, bill: Bill, version: Version
   bills_by_the_tariff_in_force(cluster, cluster, bill)
 }
 
+// Nobody is billed by a change that's withdrawn in time, even if the withdrawal commits after the
+// bill was made.
+pub proof fn no_bill_is_withdrawn(
+  then: Cluster,
+  later: Cluster,
+  bill: Bill,
+  version: Version,
+  id: ChangeId,
+  timestamp: Micros,
+) {
+  require then.confirms(bill) and later.keeps_answers_of(then)
+  require bill.plan_version == version or bill.price_version == version
+  require later.has_faithful_withdrawals(version.change) and later.has_committed(id, timestamp)
+
+  claim if later.change(id)?.kind is some(:withdrawal(target)) and target.change == version.change {
+    timestamp > target.from
+  }
+
+  bills_by_the_tariff_in_force(then, later, bill)
+}
+
+// Whether each withdrawal of this change was begun with the change's own time and writes. The
+// parser sees to that. A node can't, as the change may not have begun.
+pub spec fn Cluster.has_faithful_withdrawals(self, scheduled: ChangeId) -> Bool {
+  every id: ChangeId {
+    if @change(id) is some(withdrawal)
+        and withdrawal.kind is :withdrawal(target)
+        and target.change == scheduled
+        and @change(scheduled) is some(change) {
+      change.kind == :scheduled(target.from) and identical(change.writes, withdrawal.writes)
+    }
+  }
+}
+
+// At any time, either all of a change's writes have started, or none has.
+pub proof fn writes_start_together(
+  cluster: Cluster,
+  one: Item,
+  here: Version,
+  other: Item,
+  there: Version,
+  time: Micros,
+) {
+  require cluster.has_written(one, here) and cluster.has_written(other, there)
+  require here.change == there.change and cluster.has_faithful_withdrawals(here.change)
+
+  claim cluster.starts_by(one, here, time) == cluster.starts_by(other, there, time)
+}
+
 // Two bills for one call have the same versions and the same amount, whatever happened in between.
 pub proof fn repricing_agrees(then: Cluster, first: Bill, later: Cluster, second: Bill) {
   require later.keeps_answers_of(then)
@@ -118,25 +216,56 @@ pub proof fn shards_agree(cluster: Cluster, id: ChangeId, one: NodeId, other: No
 }
 
 // Once a shard has heard a change's outcome, it holds all that the change wrote there if it was
-// committed, and nothing else from that change.
+// committed and isn't withdrawn, and nothing else from that change.
 pub proof fn stores_what_was_written(cluster: Cluster, item: Item, version: Version) {
   require item.shard < cluster.nodes.size
 
   spec shard = cluster.nodes[item.shard].shard
   claim shard.holds(item.name, version)
-    == (cluster.has_written(item, version) and shard.outcomes.has(version.change))
+    == (cluster.has_written(item, version)
+      and shard.outcomes.has(version.change)
+      and not (version.target() is some(target) and shard.has_withdrawn(item.name, target)))
 
   heard_from_coordinator(cluster, version.change, item.shard)
   voted_for_the_writes(cluster, version.change, item.shard)
 }
 
-// By the time that a committed change's round is over, each of its writes is on its shard.
+// A shard withdraws a write only for a withdrawal that committed in time.
+pub proof fn withdraws_only_as_told(cluster: Cluster, item: Item, target: Target) {
+  require item.shard < cluster.nodes.size
+
+  spec shard = cluster.nodes[item.shard].shard
+  claim if shard.has_withdrawn(item.name, target) {
+    any id: ChangeId { cluster.withdraws(id, item, target) }
+  }
+
+  prove every id: ChangeId {
+    if shard.withdraws(id, item.name, target) { cluster.withdraws(id, item, target) }
+  } by {
+    agrees_on_withdrawal(cluster, id, item, target)
+  }
+}
+
+proof fn agrees_on_withdrawal(cluster: Cluster, id: ChangeId, item: Item, target: Target) {
+  require item.shard < cluster.nodes.size
+
+  spec shard = cluster.nodes[item.shard].shard
+  claim shard.withdraws(id, item.name, target)
+    == (cluster.withdraws(id, item, target) and shard.outcomes.has(id))
+
+  heard_from_coordinator(cluster, id, item.shard)
+  voted_for_the_writes(cluster, id, item.shard)
+}
+
+// By the time that a committed change's round is over, each of its writes is on its shard, unless
+// it was withdrawn in time.
 pub proof fn no_write_is_lost(cluster: Cluster, item: Item, version: Version) {
   require cluster.has_written(item, version)
   require cluster.nodes[version.change.coordinator].rounds[version.change].is_over()
 
   claim item.shard < cluster.nodes.size
-    and cluster.nodes[item.shard].shard.holds(item.name, version)
+    and (cluster.nodes[item.shard].shard.holds(item.name, version)
+      or cluster.has_withdrawn(item, version))
 
   prove cluster.nodes[version.change.coordinator].believes(
     item.shard,
@@ -144,6 +273,7 @@ pub proof fn no_write_is_lost(cluster: Cluster, item: Item, version: Version) {
   )
 
   stores_what_was_written(cluster, item, version)
+  if version.target() is some(target) { withdraws_only_as_told(cluster, item, target) }
 }
 
 proof fn voted_for_the_writes(cluster: Cluster, id: ChangeId, node: NodeId) {

@@ -47,6 +47,7 @@ pub fn Proposals.lowest_holding(self, timestamp: Micros) -> Proposed? {
     if @has(other) and other.holds_from <= timestamp { result is some(found) and found <= other }
   }
 
+  proof none_holds_sooner(self)
   if not @holds(timestamp) { return none }
   :branch(top) = self else return none
   if top.lower.lowest_holding(timestamp) is some(lower) { return lower }
@@ -73,6 +74,19 @@ pub fn Proposals.remove(edit self, change: Proposed) {
 
 fn Proposals.holds(self, timestamp: Micros) -> Bool {
   self is :branch(top) and top.holds_from <= timestamp
+}
+
+proof fn none_holds_sooner(all: Proposals) {
+  require all.is_valid()
+
+  claim every change: Proposed {
+    if all.has(change) { all.holds(change.holds_from) }
+  }
+
+  if all is :branch(top) {
+    none_holds_sooner(top.lower)
+    none_holds_sooner(top.higher)
+  }
 }
 
 fn Proposals.sooner_of(self, time: Micros) -> Micros {

@@ -37,13 +37,21 @@ pub type Shard {
   claim every id, _ in @proposals { @undecided.has(id) or @outcomes.has(id) }
   claim every id: ChangeId { @voted_for.has(id) == @proposals.has(id) }
   claim every id, outcome in @outcomes { outcome is :aborted or @proposals.has(id) }
-  // It holds exactly the writes that it voted for and that were committed, at their timestamps.
+  // It holds exactly the writes that it voted for and that were committed, at their timestamps,
+  // unless they're withdrawn.
   claim every name: Text {
     every version: Version {
       @holds(name, version)
         == (@outcomes.get(version.change) == :committed(version.timestamp)
           and @voted_for.get(version.change) is some(share)
-          and makes(share, name, version))
+          and makes(share, name, version)
+          and not is_withdrawn(@histories, name, version.target()))
+    }
+  }
+  // A write is withdrawn just if a withdrawal of it has committed in time.
+  claim every name: Text {
+    every target: Target {
+      @has_withdrawn(name, target) == any id: ChangeId { @withdraws(id, name, target) }
     }
   }
   // Once a read's answer is final, nothing changes it.
@@ -58,6 +66,19 @@ pub fn Shard.new() -> Shard { Shard {} }
 
 pub spec fn Shard.holds(self, name: Str, version: Version) -> Bool {
   has_version(@histories, name, version)
+}
+
+pub spec fn Shard.has_withdrawn(self, name: Str, target: Target) -> Bool {
+  is_withdrawn(@histories, name, target)
+}
+
+// Whether the shard has heard that this withdrawal of the target's write committed in time.
+pub spec fn Shard.withdraws(self, id: ChangeId, name: Str, target: Target) -> Bool {
+  @outcomes.get(id) is some(:committed(timestamp))
+    and timestamp <= target.from
+    and @voted_for.get(id) is some(share)
+    and share.kind == :withdrawal(target)
+    and share.writes.has(name)
 }
 
 // Whether this is what a read finds, and no change can still land at or before its timestamp.
@@ -115,10 +136,13 @@ pub fn Shard.decide(edit self, id: ChangeId, outcome: Outcome) {
     @proposals.get(id) is some(proposal) and proposal <= timestamp
   }
 
-  // A commit stores all that was prepared.
+  // A commit stores all that was prepared, unless it's a withdrawal or has been withdrawn.
   claim if (old @undecided).get(id) is some(held) and outcome is :committed(timestamp) {
     every name, definition in held.share.writes {
-      @holds(name, Version { timestamp, change: id, definition, from: held.share.kind.from() })
+      held.share.kind is :withdrawal(_)
+        or (held.share.kind is :scheduled(from)
+          and @has_withdrawn(name, Target { change: id, from }))
+        or @holds(name, Version { timestamp, change: id, definition, from: held.share.kind.from() })
     }
   }
 
@@ -150,12 +174,18 @@ pub fn Shard.read(edit self, name: Str, timestamp: Micros, now: Reading) -> Read
     @undecided.get(id) is some(held) and held.may_alter(name, timestamp)
   }
 
+  // Of the changes in its way, it names one with the lowest proposal.
+  claim if result is :undecided(id) {
+    every _, other in @undecided {
+      if other.may_alter(name, timestamp) { @proposals[id] <= other.proposal }
+    }
+  }
+
   // Answering now would raise the floor, and so make the next changes wait longer.
   if timestamp > max(now.latest, @floor) { return :too_early }
 
   // The floor rises even if the read has to wait, so that newer changes can't hold it up too.
   @floor = max(@floor, timestamp)
-  if @pending.in_way_of(name, timestamp) is some(lowest) { return :undecided(lowest.id) }
 
   prove every id, prepared in @undecided {
     if prepared.proposed(id) is some(change) {
@@ -163,6 +193,7 @@ pub fn Shard.read(edit self, name: Str, timestamp: Micros, now: Reading) -> Read
     }
   }
 
+  if @pending.in_way_of(name, timestamp) is some(lowest) { return :undecided(lowest.id) }
   :answer(version_at(@histories, name, timestamp))
 }
 
@@ -181,7 +212,13 @@ spec fn Prepared.may_alter(self, name: Str, timestamp: Micros) -> Bool {
 
 // Whether a commit of the share gives the item a version with this definition and schedule.
 spec fn makes(share: Share, name: Str, version: Version) -> Bool {
-  share.writes.get(name) == version.definition and share.kind.from() == version.from
+  share.writes.get(name) == version.definition
+    and share.kind.from() == version.from
+    and share.kind is not :withdrawal(_)
+}
+
+spec fn is_withdrawn(histories: Histories, name: Str, target: Target?) -> Bool {
+  histories.get(name) is some(history) and target is some(named) and history.withdrawn.has(named)
 }
 
 spec fn has_version(histories: Histories, name: Str, version: Version) -> Bool {
@@ -193,13 +230,22 @@ fn version_at(histories: Histories, name: Str, timestamp: Micros) -> Version? {
 }
 
 fn add_versions(edit histories: Histories, change: ChangeId, timestamp: Micros, share: Share) {
+  proved require share.kind is not :withdrawal(_)
+
+  claim every name: Text {
+    every target: Target {
+      is_withdrawn(histories, name, target) == is_withdrawn(old histories, name, target)
+    }
+  }
+
   claim every name: Text {
     every version: Version {
       has_version(histories, name, version)
         == (has_version(old histories, name, version)
           or (version.change == change
             and version.timestamp == timestamp
-            and makes(share, name, version)))
+            and makes(share, name, version)
+            and not is_withdrawn(old histories, name, version.target())))
     }
   }
 
@@ -219,7 +265,14 @@ fn add_versions(edit histories: Histories, change: ChangeId, timestamp: Micros, 
             or (version.change == change
               and version.timestamp == timestamp
               and makes(share, item, version)
+              and not is_withdrawn(old histories, item, version.target())
               and not _rest.has(item)))
+      }
+    }
+
+    invariant every item: Text {
+      every target: Target {
+        is_withdrawn(histories, item, target) == is_withdrawn(old histories, item, target)
       }
     }
 
@@ -229,5 +282,46 @@ fn add_versions(edit histories: Histories, change: ChangeId, timestamp: Micros, 
 }
 
 fn withdraw_versions(edit histories: Histories, target: Target, writes: Writes) {
-  for name, _ in writes { histories.get_or_insert(name, History()).withdraw(target) }
+  claim every name: Text {
+    every version: Version {
+      has_version(histories, name, version)
+        == (has_version(old histories, name, version)
+          and not (version.target() == target and writes.has(name)))
+    }
+  }
+
+  claim every name: Text {
+    every other: Target {
+      is_withdrawn(histories, name, other)
+        == (is_withdrawn(old histories, name, other) or (other == target and writes.has(name)))
+    }
+  }
+
+  claim every name: Text {
+    every time: Micros {
+      if time < target.from or not writes.has(name) {
+        version_at(histories, name, time) == version_at(old histories, name, time)
+      }
+    }
+  }
+
+  for name, _ in writes {
+    invariant every item: Text {
+      every version: Version {
+        has_version(histories, item, version)
+          == (has_version(old histories, item, version)
+            and not (version.target() == target and writes.has(item) and not _rest.has(item)))
+      }
+    }
+
+    invariant every item: Text {
+      every other: Target {
+        is_withdrawn(histories, item, other)
+          == (is_withdrawn(old histories, item, other)
+            or (other == target and writes.has(item) and not _rest.has(item)))
+      }
+    }
+
+    histories.get_or_insert(name, History()).withdraw(target)
+  }
 }
