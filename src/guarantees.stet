@@ -45,6 +45,7 @@ pub proof fn reads_miss_nothing(
       later.nodes[item.shard].shard.holds(item.name, version)
     }
   } by {
+    // The answer wouldn't be final if the shard were still waiting to hear of this version.
     holds_what_starts(later, item, timestamp, answer, version)
   }
 }
