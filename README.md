@@ -6,7 +6,9 @@ Billing shards commit tariff changes with timestamps from uncertain clocks, and 
     tmp/main run scenarios/crash.txt             # timestamps, waits and priced calls
     tmp/main trace scenarios/crash.txt           # every step, with the true time and the clock's range
     tmp/main run scenarios/lying-clock.txt       # what a clock outside its bounds can break
+    tmp/main run scenarios/schedule.txt          # changes that are scheduled and withdrawn
     tmp/main invent --seed 7 | tmp/main run -    # a random scenario. --bad-clocks adds jumps
+    tmp/main invent --schedules                  # adds schedules, withdrawals and calls around them
 
 The first run prints these tables, and then checks the rules against the true time. `local@rise` is the price `local` as the change `rise` wrote it.
 
@@ -28,7 +30,7 @@ Times are in milliseconds. A change's wait runs from getting its timestamp to be
 1. A change's coordinator asks each shard that it writes to for a vote. The shard proposes its clock's latest time, or a later one if it has already answered a read or committed there.
 2. The timestamp is the highest proposal, or the coordinator's latest time when the change began, if that's higher.
 3. The coordinator waits until its clock's earliest time is past the timestamp, and then announces the commit.
-4. A call is priced by reading its plan, and then that plan's price, at the call's start. A shard holds a read while an undecided change could land at or before that timestamp.
+4. A call is priced by reading its plan, and then that plan's price, at the call's start. A shard holds a read while an undecided change could start at or before that timestamp, or could withdraw one that's scheduled by then.
 5. When a node's clock is set, its commit waits, and the reads that it's holding for the clock, go by the new reading. src/alarms.stet picks out the settings that matter, so a long wait costs no more than a short one.
 
 Start reading at src/node.stet, which joins round.stet, shard.stet and pricer.stet.
@@ -37,7 +39,8 @@ Start reading at src/node.stet, which joins round.stet, shard.stet and pricer.st
     shard NAME holds plans|prices NAME...
     clock SHARD [doubt TIME] [offset TIME] [drift PPM]
     network [delay TIME] [jitter TIME] [loss PERCENT] [repeat PERCENT]
-    at TIME change NAME via SHARD: WRITE; WRITE...
+    at TIME change NAME via SHARD [from TIME]: WRITE; WRITE...
+    at TIME withdraw CHANGE as NAME via SHARD
     at TIME call NAME via SHARD: plan PLAN seconds N [started TIME]
     at TIME reprice CALL via SHARD
     at TIME crash SHARD for TIME
@@ -47,6 +50,22 @@ Start reading at src/node.stet, which joins round.stet, shard.stet and pricer.st
 A WRITE is `PRICE rate CENTS_PER_MINUTE` or `PLAN price PRICE [free SECONDS] [step SECONDS]`. A TIME looks like `250us`, `40ms` or `1.5s`, in whole microseconds, and `#` starts a comment. Declare a name before using it.
 
 Clocks are set every 10 s. A clock is then off by its `offset` and admits to its `doubt`, which is 4ms by default. The error grows by `drift` parts per million, and the doubt by 500. A `jump` lasts until the clock is next set. By default the network takes 1ms and loses nothing.
+
+## Scheduling and withdrawing
+A change with `from` commits like any other, and starts at the later of that time and its timestamp. A read gets the version with the latest start at or before its own timestamp, so an ordinary change made meanwhile lasts only until the scheduled one starts.
+
+A withdrawal is a change too, on the same shards. If it commits with a timestamp at or before `from`, the scheduled change never starts. A later one does nothing. These lines are from scenarios/schedule.txt:
+
+    at 1s change rise via plans from 60s: local rate 12
+    at 2s change promo via plans from 90s: local rate 5
+    at 70s withdraw promo as undo via plans
+    at 80s withdraw rise as regret via plans
+
+They add this table to the report:
+
+    scheduled       from     starts  late by  withdrawn by  too late
+    rise       60000.000  60000.000        -  -             regret
+    promo      90000.000  withdrawn        -  undo          -
 
 ## What's proved
 These hold for any number of nodes, however messages are lost, repeated or reordered, and whenever nodes restart (src/guarantees.stet and src/cluster.stet).
@@ -58,14 +77,17 @@ While clocks stay within their bounds:
 Whatever the clocks say:
 - A committed change has a vote from every participant, and a timestamp no lower than any of their proposals. How a change ended is never taken back, and no two shards disagree about it.
 - A commit is announced only once its coordinator's clock says that the timestamp has passed, and no later step announces it again, however often the clock is set.
-- A shard holds only what committed changes wrote to it, at their timestamps. Once it has heard of a commit, it holds all that the change wrote there, and a coordinator counts a change as over only when every participant does.
-- A read gets the last version that a committed change wrote to its item at or before its timestamp, or nothing if there's none. That counts changes that commit after it's answered, so it always gets the same answer. In a tie, the change with the higher number wins.
+- A shard holds only what committed changes wrote to it, at their timestamps. Once it has heard of a commit, it holds all that the change wrote there, unless a withdrawal committed in time, and a coordinator counts a change as over only when that's so of every participant.
+- A read gets the last version of its item to start at or before its timestamp, of those that are committed and not withdrawn in time, or nothing if there's none. That counts changes and withdrawals that commit after it's answered, so it always gets the same answer. Between equal starts the higher timestamp wins, and then the change with the higher number.
+- No call is billed by a change whose timestamp or `from` is after the call's start.
+- No call is billed by a change that's withdrawn in time, and a change starts with all of its writes at one time, or never. These two assume that each withdrawal is handed over with its change's own time and writes. That the parser does so is only tested.
 - A bill is for the very call that its node was asked to price under that number. It has the plan that was in force at the call's start, and that plan's price at that time, so two bills for one call have the same tariff and amount.
 
 These are proved of single functions:
 - A bill's amount is the nearest whole cent to its call's billed time, under the plan and the price on the bill.
 - A shard proposes its clock's latest time, or else just past the last timestamp that it has promised to stay above. That it promises no more than its reads and commits need is only tested.
-- A shard answers a read at once if the answer can no longer change, whatever its clock says.
+- A shard answers a read at once, whatever its clock says, if it has promised to stay above that timestamp and no undecided change is in the way.
+- Only an undecided change to a read's own item holds it. A scheduled one holds none before its `from`. A withdrawal holds none before that either, and none at all if the shard proposed too late. The shard names the lowest proposal that's in the way.
 - A timestamp is no higher than the votes and the coordinator's clock at the start require, and a commit wait's timer is set for exactly the time that the clock says is left.
 - A coordinator that's told of a setting during a commit wait announces the change if its timestamp has surely passed, and otherwise waits for exactly what's now left. That it's told of the right settings is only tested.
 
@@ -75,9 +97,9 @@ These are proved of single functions:
 - Assumed: nodes follow the rules, a step is saved whole before its messages leave, and a crash never damages what was saved.
 
 ## What's only tested or checked
-- Tested on random runs: that every change and call finishes once, and that each participant hears the outcome. The runs are compared with the audit and with a plain model, and every write is read back.
+- Tested on random runs, with and without schedules: that every change and call finishes once, and that each participant hears the outcome. The runs are compared with the audit and with a plain model, and every write is read back.
 - Also tested on random cases: that a held read is answered as soon as the last change in its way is decided, that the trace accounts for every message and commit wait, and that a time is read exactly or refused.
 - Tested on random runs around settings: that a change is announced just when a node that looked at every setting would, that a read is held by the clock no longer than by such a node, and that with good clocks and no jumps a change is announced within a microsecond of its clock allowing it, whatever the drift.
-- Tested on examples: the parser, what's printed, the speed of large runs, that an idle setting isn't in the trace, and that the simulator's losses, repeats, delays and outages really happen.
+- Tested on examples: the parser, what's printed, the speed of large runs, that `from` raises no proposal and lengthens no commit wait, that an idle setting isn't in the trace, and that the simulator's losses, repeats, delays and outages really happen.
 - The audit is tested on forged runs at the edge of each rule, and its check of the order against one that compares every pair. It sees a shard's versions only through the calls that a scenario prices.
 - Checked on every step, with a panic if false: a change begins only once and on its own coordinator, a message comes from the node that may send it, and a shard is only told to commit what it voted for, at or above its proposal.

@@ -5,6 +5,8 @@ const crash: Str = embed "../scenarios/crash.txt"
 const crash_report: Str = embed "../scenarios/crash.out"
 const lying_clock: Str = embed "../scenarios/lying-clock.txt"
 const lying_clock_report: Str = embed "../scenarios/lying-clock.out"
+const schedule: Str = embed "../scenarios/schedule.txt"
+const schedule_report: Str = embed "../scenarios/schedule.out"
 
 fn with_tool(scene: fn()) {
   scenarios.run(main, autostart: false, files: [("crash", crash)], scene)
@@ -64,6 +66,14 @@ test "bad input exits with 2" with scenarios {
       exit_code: 2,
       stderr: "tariffs: line 2: no shard 'a' comes before this line\n",
     }
+  })
+}
+
+test "a withdrawal is in the report and the trace, like any other change" with scenarios {
+  with_tool(() => {
+    expect run_command("run -", input: schedule) == CommandResult { stdout: schedule_report }
+    expect run_command("trace -", input: schedule).stdout
+      .contains("home records that undo is committed at 70005.001\n")
   })
 }
 
