@@ -94,8 +94,12 @@ fn Inventor.schedule(edit self, plot: Plot, from: Int) -> List<Text> {
   @changes += 1
   name = "change{@changes}"
   plan = @any_plan()
-  begun = from
-    - if plot is :starts_late { @rng.below(5) } else { @rng.between(80, min(from - 10, 400)) }
+  begun = match plot {
+    :withdrawn => @rng.between(10, 20)  // Before any fault can hold up its withdrawal.
+    :withdrawn_late | :close_race => from - @rng.between(20, first_event_ms)
+    :starts_late => from - @rng.below(5)
+  }
+
   var lines: List<Text> = [
     "at {begun}ms change {name} via {@any_node()} from {from}ms: {@writes([plan])}",
   ]

@@ -151,6 +151,7 @@ test "the trace has the step that sent each message, and each that set a commit 
   shards: FewShards,
   bad_clocks: Bool,
 ) {
+  set_time_limit(120s)
   var scene = invented(seed, shards, bad_clocks, each(false, true))
   (scene.network.repeat, scene.network.jitter) = (0, 0)  // So an arrival says when it was sent.
   var entries = List<simulation.Entry>()
