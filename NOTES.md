@@ -1,7 +1,7 @@
 # Notes
 
 ## Open questions about the spec
-- **Should a change that can no longer matter still hold reads?** A scheduled change may be undecided though it's already withdrawn, and a withdrawal though its change is already aborted or withdrawn. Here each holds reads until it's decided, like any undecided change. Letting them go would shorten a wait, and alter no bill.
+- **What should happen when the votes are in, but the commit wait runs past `within`?** The ticket says that the change finishes by its limit. Committing it then would break rules 3 and 8, and aborting it would break rule 7. So here the rules win, and it commits late, just as it would with no limit. The coordinator could instead abort before it picks a timestamp, if the wait looks too long. But that's a guess, since a setting or a jump can shorten or lengthen a wait: it would lose some changes and withdrawals that would have been in time, and still let others run over.
 
 ## Rules that must always hold
 1. While clocks stay within their bounds, a change begun after another finished gets a larger timestamp.
@@ -13,6 +13,8 @@
 7. While clocks stay within their bounds and don't jump, a coordinator that has chosen a timestamp and stays up announces the change within a microsecond of its clock next saying that the timestamp has passed.
 8. No change is announced before its coordinator's clock says so, or announced twice, however often the clock is set.
 9. Whatever the clocks say, no call is billed by a change before that change starts, or by one that's withdrawn in time.
+10. A change that's aborted, at its limit or otherwise, is aborted on all of its shards, and bills no call.
+11. While its coordinator stays up, a change that's waiting for a vote isn't aborted before its limit.
 
 ## Other rules
 - A price is cents per minute, and a plan names a price, some free seconds and a billing step. A call is priced whole by the tariff at its start, and rounded once, to the nearest cent, with a half going up.
@@ -20,11 +22,14 @@
 - Overlapping changes may get the same timestamp, and never refuse each other. Between equal starts the higher timestamp wins, and then the one further down the scenario, on every shard.
 - A withdrawal is a change on the shards of a scheduled change from an earlier line. It's in time if it commits with a timestamp at or before that change's `from`, and the change then never starts, even if it's undecided or hasn't begun. A later one does nothing, even if the change starts later still.
 - An undecided scheduled change holds reads of its items from the later of its `from` and the shard's proposal. An undecided withdrawal holds them from that `from`, on a shard whose proposal for it is in time.
+- An undecided change holds reads until it's decided, even if it can no longer matter, as when it's already withdrawn.
 - The table of scheduled changes lists a change's committed withdrawals even if the change aborted. Starting late breaks no rule.
 - When a node's clock is set, each wait on that clock goes by the new reading. A change whose timestamp has surely passed is announced in that microsecond. A read held by `(clock)` whose timestamp may have come is served, though an undecided change can still hold it. Any other waits for what the clock now says is left, which may be longer than before.
 - While clocks stay within their bounds, a commit wait keeps up with one that drifts by more than 500 parts per million. Otherwise a wait lasts for the time that its clock said was left, or until a setting.
 - A node looks at a setting after the scenario's lines of that microsecond, even if it's isolated. One that's down looks when it restarts. A node isn't told of a jump, however small.
-- A change is aborted if a vote is still missing after 3.15 s, or if its coordinator crashes before the votes are in. Nothing tries it again. An abort breaks no rule, so it doesn't change the exit code.
+- A change is aborted if a vote is still missing at its limit, which is 3.15 s unless it has `within`. If its coordinator crashes before the votes are in, it's aborted at the restart, whatever the limit. Nothing tries it again. An abort breaks no rule, so it doesn't change the exit code.
+- `within` is above zero, and is elapsed time from `begun`, whatever the clocks say. A vote that arrives in the limit's microsecond is too late, though `proposals` lists it. A withdrawal doesn't inherit its change's limit.
+- A change whose votes are in before its limit commits after the usual wait, even if that ends after the limit. Finishing late doesn't change the exit code.
 - Shards have no replicas, so a read that waits for a change waits as long as its coordinator is down. Every crash ends in a restart.
 - A crash loses a node's timers, the reads that it was holding and the packets that reach it while it's down. A change or a call that's handed to it meanwhile begins when it's back.
 - A request is repeated after 50 ms, and then at doubling pauses of up to a minute. A node's messages to itself take no time, but come after the scenario's other events of that microsecond.
