@@ -28,9 +28,17 @@ pub fn Kind.takes_effect(self, timestamp: Micros) -> Micros? {
   }
 }
 
+// How long a change may wait for its votes, in elapsed time from when it begins.
+pub type Limit = Micros where it > 0
+
 // The shards that a change writes to are its participants. A withdrawal has the writes that it
 // calls off.
-pub data Change { id: ChangeId, writes: Map<NodeId, Writes>, kind: Kind = :ordinary }
+pub data Change {
+  id: ChangeId,
+  writes: Map<NodeId, Writes>,
+  kind: Kind = :ordinary,
+  limit: Limit? = none,
+}
 
 // What one participant is asked to vote for.
 pub data Share { writes: Writes, kind: Kind = :ordinary }

@@ -43,6 +43,7 @@ fn message(scenario: Scenario, sent: Message) -> Text {
 fn waking(scenario: Scenario, timer: Timer) -> Text {
   match timer {
     :votes_due(id, _) => "still lacks a vote for {scenario.change_name(id)}"
+    :limit_reached(id) => "still lacks a vote for {scenario.change_name(id)}, at its limit"
     :commit_wait(id) => "checks whether the timestamp of {scenario.change_name(id)} has passed"
     :confirmations_due(id, _) => "repeats the outcome of {scenario.change_name(id)}"
     :answer_due(query, _) => "asks again: what was {subject(query)}?"

@@ -135,3 +135,36 @@ test "an invented scenario plays the same way for one seed, and not for another"
     expect run_command("run - --seed 6", input: input).stdout != played.stdout
   })
 }
+
+test "a limit of zero is refused by its line" with scenarios {
+  input = """
+    shard plans holds plans basic
+    shard home holds prices local
+    shard abroad holds prices roam
+    at 0s change launch via plans: basic price local; local rate 10; roam rate 50
+    at 2s change rise via plans within 0s: local rate 12
+    """
+
+  with_tool(() => {
+    expect run_command("run -", input: input) == CommandResult {
+      exit_code: 2,
+      stderr: "tariffs: line 5: '0s' is too short: a limit can't be zero\n",
+    }
+  })
+}
+
+test "a trace shows the limit that aborts a change" with scenarios {
+  input = """
+    shard a holds prices
+    shard b holds prices local
+    at 0s change x via a within 2ms: local rate 1
+    """
+
+  with_tool(() => {
+    expect run_command("trace -", input: input).stdout.contains("""
+          2.000  [-2.001, 6.001]       a still lacks a vote for x, at its limit
+          2.000  [-2.001, 6.001]       a announces that x is aborted
+          2.000  [-2.001, 6.001]       a hears from b: I propose 5.001 for x
+      """)
+  })
+}

@@ -169,6 +169,7 @@ pub fn Node.handle(edit self, prompt: Prompt, now: Reading) -> List<Action> {
     :begin(change) => @begin(change, now)
     :price(pricing, call) => @pricer.start(pricing, call)
     :timer(:votes_due(id, pause)) => @step_round(id, :votes_due(pause), now)
+    :timer(:limit_reached(id)) => @step_round(id, :limit_reached, now)
     :timer(:commit_wait(id)) | :clock_set(:commit_wait(id)) =>
       @step_round(id, :commit_wait_over, now)
     :timer(:confirmations_due(id, pause)) => @step_round(id, :confirmations_due(pause), now)

@@ -1,6 +1,6 @@
 // Reads a scenario. README.md describes its lines.
 import ./bill { Call }
-import ./change { Change, ChangeId, Kind, Target, Writes }
+import ./change { Change, ChangeId, Kind, Limit, Target, Writes }
 import ./drift { max_drift }
 import ./fields { Fields, refuse, signed_time, unsigned_time }
 import ./scenario { Event, NamedChange, Pricing, Scenario, ShardSetup, max_percent }
@@ -87,14 +87,9 @@ fn Parser.set_network(edit self, words: [Str]) {
 
 fn Parser.event(edit self, time: Micros, words: [Str]) -> Event {
   match words {
-    ["change", name, "via", via, ":", ..] => @add_change(name, @shard(via), :ordinary, words[5..])
-    ["change", name, "via", via, "from", when, ":", ..] => {
-      from = unsigned_time(when)
-      if from < time {
-        refuse("'{name}' can't be scheduled for before its line's time")
-      }
-
-      @add_change(name, @shard(via), :scheduled(from), words[7..])
+    ["change", name, "via", via, ..] if words[4..].find(":") is some(count) => {
+      (kind, limit) = change_terms(name, time, words[4..4 + count])
+      @add_change(name, @shard(via), kind, limit, words[5 + count..])
     }
     ["withdraw", target, "as", name, "via", via] => @add_withdrawal(name, @shard(via), target)
     ["call", name, "via", via, ":", ..] => {
@@ -109,8 +104,32 @@ fn Parser.event(edit self, time: Micros, words: [Str]) -> Event {
   }
 }
 
+// Reads what comes between a change's shard and its colon.
+fn change_terms(name: Str, time: Micros, words: [Str]) -> (Kind, Limit?) {
+  match words {
+    [] => (:ordinary, none)
+    ["within", length] => (:ordinary, time_limit(length))
+    ["from", when] => (scheduled(name, time, when), none)
+    ["from", when, "within", length] => (scheduled(name, time, when), time_limit(length))
+    else => refuse("expected at TIME {event_form("change")}")
+  }
+}
+
+fn scheduled(name: Str, time: Micros, when: Str) -> Kind {
+  from = unsigned_time(when)
+  if from < time {
+    refuse("'{name}' can't be scheduled for before its line's time")
+  }
+
+  :scheduled(from)
+}
+
+fn time_limit(word: Str) -> Limit {
+  Limit.of(unsigned_time(word)) else refuse("'{word}' is too short: a limit can't be zero")
+}
+
 table event_form(keyword: Str) -> Str {
-  "change"   => "change NAME via SHARD [from TIME]: WRITE; WRITE..."
+  "change"   => "change NAME via SHARD [from TIME] [within TIME]: WRITE; WRITE..."
   "withdraw" => "withdraw CHANGE as NAME via SHARD"
   "call"     => "call NAME via SHARD: plan PLAN seconds N [started TIME]"
   "reprice"  => "reprice CALL via SHARD"
@@ -120,7 +139,14 @@ table event_form(keyword: Str) -> Str {
   else       => "and then change, withdraw, call, reprice, crash, isolate or jump"
 }
 
-fn Parser.add_change(edit self, name: Str, coordinator: NodeId, kind: Kind, words: [Str]) -> Event {
+fn Parser.add_change(
+  edit self,
+  name: Str,
+  coordinator: NodeId,
+  kind: Kind,
+  limit: Limit?,
+  words: [Str],
+) -> Event {
   id = @new_change_id(name, coordinator)
   var writes = Map<NodeId, Writes>()
   for write in words.split_where(word => word == ";") {
@@ -131,7 +157,7 @@ fn Parser.add_change(edit self, name: Str, coordinator: NodeId, kind: Kind, word
     on_shard[target] = @definition(item_kind, write[1..])
   }
 
-  @scenario.changes.push(NamedChange { name, change: Change { id, writes, kind } })
+  @scenario.changes.push(NamedChange { name, change: Change { id, writes, kind, limit } })
   :change(id.number)
 }
 
@@ -143,6 +169,7 @@ fn Parser.add_withdrawal(edit self, name: Str, coordinator: NodeId, target_name:
     ..@scenario.changes[target.change.number].change,
     id,
     kind: :withdrawal(target),
+    limit: none,
   }
 
   @scenario.changes.push(NamedChange { name, change })

@@ -146,3 +146,23 @@ test complaint_after_undo {
   "change undo via a: local rate 1" => "there's already a change 'undo'"
   "withdraw rise as x! via a"       => "'x!' isn't a name: use ASCII letters, digits, - and _"
 }
+
+fn complaint_about_terms(terms: Str) -> Text {
+  complaint("at 1s change x via a {terms}: local rate 1")
+}
+
+test complaint_about_terms {
+  "within 1us"          => "accepted"
+  "from 1s within 365d" => "accepted"
+  "within 0s"           => "'0s' is too short: a limit can't be zero"
+  "from 1s within 0us"  => "'0us' is too short: a limit can't be zero"
+  "within -1s"          => "'-1s' can't be negative"
+  "within 0.5us"        => "'0.5us' isn't a whole number of microseconds"
+  "within 366d"         => "'366d' is more than 365 days"
+  "from 0s within 1s"   => "'x' can't be scheduled for before its line's time"
+}
+
+test "a change's limit comes once, after any `from`" {
+  expect complaint_about_terms(each("within", "within 1s within 1s", "within 1s from 2s"))
+    == "expected at TIME change NAME via SHARD [from TIME] [within TIME]: WRITE; WRITE..."
+}

@@ -31,6 +31,7 @@ pub fn Message.author(self) -> NodeId? {
 // A timer that repeats a request carries its own length, so that the next one can be longer.
 pub type Timer =
   | votes_due(ChangeId, pause: Micros)
+  | limit_reached(ChangeId)
   | commit_wait(ChangeId)
   | confirmations_due(ChangeId, pause: Micros)
   | answer_due(Query, pause: Micros)
@@ -41,7 +42,7 @@ pub fn Timer.edge(self) -> Edge? {
   match self {
     :commit_wait(_) => :earliest
     :early_query(_, _) => :latest
-    :votes_due(_, _) | :confirmations_due(_, _) | :answer_due(_, _) => none
+    :votes_due(_, _) | :limit_reached(_) | :confirmations_due(_, _) | :answer_due(_, _) => none
   }
 }
 

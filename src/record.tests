@@ -197,3 +197,30 @@ test "a fast clock that's out of its bounds doesn't hurry a commit wait" {
   record = across_a_setting("clock c drift 100000\nat 1s change x via c: spare rate 1")
   expect record.out_of_bounds.has(2) and record.changes[1].finished_at == 1_009_001
 }
+
+// Its vote arrives at 1.002s, and its commit wait ends at 1.010008s.
+test "a limit that falls in the commit wait neither cuts it short nor aborts the change" {
+  limit = each("2001us", "5ms", "10007us", "10008us", "10009us")
+  record = across_a_setting("at 1s change rise via c within {limit}: local rate 12")
+  expect record.changes[1].timestamp() == 1_005_501 and record.changes[1].finished_at == 1_010_008
+}
+
+test "a change that has its timestamp commits at a restart after its limit" {
+  record = across_a_setting("""
+    at 1s change rise via c within 200ms: local rate 12
+    at 1003ms crash c for 1s
+    """)
+
+  expect record.changes[1].timestamp() == 1_005_501 and record.changes[1].finished_at == 2_003_000
+}
+
+test "a limit is elapsed time, whatever the coordinator's clock says" {
+  line = each("clock c drift 100000", "at 2s jump c by 1h", "at 2s jump c by -1h")
+  record = across_a_setting("""
+    at 1s crash h for 1m
+    at 1s change rise via c within 25s: local rate 12
+    {line}
+    """)
+
+  expect record.changes[1].outcome == :aborted and record.changes[1].finished_at == 26_000_000
+}

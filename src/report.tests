@@ -17,8 +17,8 @@ const all_ok = """
   ok      each repriced call cost the same
   """
 
-fn reported(lines: Str) -> Report {
-  scenario = parser.parse("{opening}\n{lines}")
+fn reported(lines: Str, first_lines: Str = opening) -> Report {
+  scenario = parser.parse("{first_lines}\n{lines}")
   Report(scenario, Record.of_run(scenario, 1))
 }
 
@@ -221,5 +221,114 @@ test "committed withdrawals are listed in line order, even those of an aborted c
     scheduled       from   starts  late by  withdrawn by  too late
     rise       60000.000  aborted        -  undo, again   slower, slow
 
+    """)
+}
+
+// The rest are about time limits.
+fn reported_abroad(lines: Str) -> Report {
+  reported(lines, """
+    shard plans holds plans basic
+    shard home holds prices local
+    shard abroad holds prices roam
+    at 0s change launch via plans: basic price local; local rate 10; roam rate 50
+    """)
+}
+
+test "a short limit aborts a change, and lets go of the calls that it held" {
+  report = reported_abroad("""
+    at 1s crash abroad for 5s
+    at 2s change rise via plans within 200ms: local rate 12; roam rate 60
+    at 2.1s call ann via plans: plan basic seconds 60
+    at 7s reprice ann via plans
+    """)
+
+  expect report == ok_with("""
+    change     begun  timestamp   wait  finished  proposals
+    launch     0.000      5.001  7.007     9.007  abroad 5.001, home 5.001, plans 4.000
+    rise    2000.000    aborted      -  2200.000  home 2006.001
+
+    call  timestamp     asked     wait  held by  plan          price         seconds  cents
+    ann    2100.000  2100.000  102.000  rise     basic@launch  local@launch       60     10
+    ann    2100.000  7000.000    2.000  -        basic@launch  local@launch       60     10
+    """)
+}
+
+test "a long limit outlasts a shard's crash" {
+  report = reported_abroad("""
+    at 1s crash abroad for 5s
+    at 2s change rise via plans within 10s: local rate 12; roam rate 60
+    at 2.1s call ann via plans: plan basic seconds 60
+    at 9s call bob via plans: plan basic seconds 60
+    """)
+
+  expect report == ok_with("""
+    change     begun  timestamp    wait  finished  proposals
+    launch     0.000      5.001   7.007     9.007  abroad 5.001, home 5.001, plans 4.000
+    rise    2000.000   8359.176  15.361  8367.361  abroad 8359.176, home 2006.001
+
+    call  timestamp     asked      wait  held by  plan          price         seconds  cents
+    ann    2100.000  2100.000  6269.361  rise     basic@launch  local@launch       60     10
+    bob    9000.000  9000.000     2.000  -        basic@launch  local@rise         60     12
+    """)
+}
+
+test "changes that begin together each end at their own limit" {
+  report = reported_abroad("""
+    at 1s crash abroad for 60s
+    at 2s change patient via plans within 5s: roam rate 60
+    at 2s change plain via plans: roam rate 70
+    at 2s change hasty via plans within 1us: roam rate 80
+    """)
+
+  expect report == ok_with("""
+    change      begun  timestamp   wait  finished  proposals
+    launch      0.000      5.001  7.007     9.007  abroad 5.001, home 5.001, plans 4.000
+    patient  2000.000    aborted      -  7000.000  -
+    plain    2000.000    aborted      -  5150.000  -
+    hasty    2000.000    aborted      -  2000.001  -
+
+    call  timestamp  asked  wait  held by  plan  price  seconds  cents
+    """)
+}
+
+test "a vote in the limit's microsecond is too late, and one just before it counts" {
+  report = reported_abroad("""
+    network delay 100ms
+    at 1s change rise via plans within 200ms: local rate 12
+    at 2s change again via plans within 200001us: local rate 13
+    at 3s call ann via plans: plan basic seconds 60 started 2s
+    at 3s call bob via plans: plan basic seconds 60
+    """)
+
+  expect report == ok_with("""
+    change     begun  timestamp   wait  finished  proposals
+    launch     0.000    104.050  0.000   200.000  abroad 104.050, home 104.050, plans 4.000
+    rise    1000.000    aborted      -  1200.000  home 1104.550
+    again   2000.000   2105.050  0.000  2200.000  home 2105.050
+
+    call  timestamp     asked     wait  held by  plan          price         seconds  cents
+    ann    2000.000  3000.000  200.000  -        basic@launch  local@launch       60     10
+    bob    3000.000  3000.000  200.000  -        basic@launch  local@again        60     13
+    """)
+}
+
+test "a limit runs from when the change begins, and doesn't outlast its coordinator's crash" {
+  report = reported_abroad("""
+    at 1s crash plans for 2s
+    at 2s change rise via plans within 500ms: local rate 12
+    at 4s crash abroad for 10s
+    at 5s change gouge via plans within 60s: roam rate 90
+    at 6s crash plans for 1s
+    at 8s call ann via plans: plan basic seconds 60
+    """)
+
+  expect report == ok_with("""
+    change     begun  timestamp    wait  finished  proposals
+    launch     0.000      5.001   7.007     9.007  abroad 5.001, home 5.001, plans 4.000
+    rise    3000.000   3006.501  10.009  3012.009  home 3006.501
+    gouge   5000.000    aborted       -  7000.000  -
+
+    call  timestamp     asked   wait  held by  plan          price       seconds  cents
+    ann    8000.000  8000.000  2.000  -        basic@launch  local@rise       60     12
     """)
 }

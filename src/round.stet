@@ -5,7 +5,8 @@ import ./protocol { Action, first_pause, next_pause }
 import ./tariff { NodeId }
 import ./timing { Micros, Reading, millisecond }
 
-// A change is aborted if a vote is still missing after a pause this long, which is the sixth.
+// A change with no limit of its own is aborted if a vote is still missing after a pause this long,
+// which is the sixth.
 const last_pause_for_votes = 1600 * millisecond
 
 pub type Stage = voting | waiting(timestamp: Micros) | decided(Outcome)
@@ -13,6 +14,7 @@ pub type Stage = voting | waiting(timestamp: Micros) | decided(Outcome)
 pub type Cue =
   | vote(from: NodeId, proposal: Micros)
   | votes_due(pause: Micros)
+  | limit_reached
   | commit_wait_over
   | confirmation(from: NodeId)
   | confirmations_due(pause: Micros)
@@ -83,7 +85,13 @@ pub fn Round.new(change: Change, now: Reading) -> Round {
   Round { change, begun: now, unconfirmed: Set.of(change.writes.keys()) }
 }
 
-pub fn Round.start(self) -> List<Action> { @ask_for_votes(first_pause) }
+pub fn Round.start(self) -> List<Action> {
+  requests = @ask_for_votes(first_pause)
+  limit = @change.limit else return requests
+
+  // This timer is set first, so that it comes before any vote or pause in the limit's microsecond.
+  [:set_timer(limit, :limit_reached(@change.id))] + requests
+}
 
 pub fn Round.is_over(self) -> Bool { @unconfirmed.is_empty() }
 
@@ -129,11 +137,13 @@ pub fn Round.step(edit self, cue: Cue, now: Reading) -> List<Action> {
 
   match (@stage, cue) {
     (:voting, :vote(from, proposal)) => @count_vote(from, proposal, now)
-    (:voting, :votes_due(pause)) if pause < last_pause_for_votes =>
+    (:voting, :votes_due(pause)) if @change.limit is not none or pause < last_pause_for_votes =>
       @ask_for_votes(next_pause(pause))
     // Aborting after a crash means that votes needn't be saved as they come in.
-    (:voting, :votes_due(_) | :restart) => @decide(:aborted)
+    (:voting, :votes_due(_) | :limit_reached | :restart) => @decide(:aborted)
     (:waiting(timestamp), :commit_wait_over | :restart) => @commit_or_wait(timestamp, now)
+    // The limit doesn't end a commit wait. The change can't show yet, and mustn't be aborted.
+    (:waiting(_), :limit_reached) => []
     (:decided(_), :confirmation(from)) => {
       _ = @unconfirmed.swap_remove(from)
       []

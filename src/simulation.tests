@@ -62,6 +62,17 @@ test "a request is repeated at doubling pauses of up to a minute" {
     == [50, 100, 200, 400, 800, 1600, 3200, 6400, 12_800, 25_600, 51_200, 60_000, 60_000]
 }
 
+test "a vote is asked for at the usual pauses until the limit, and not at it" {
+  (limit, count) = each(("50ms", 1), ("50001us", 2), ("3150ms", 6), ("3151ms", 7), ("4m", 14))
+  tries = played("at 0s crash b for 5m\nat 0s change x via a within {limit}: local rate 1")
+    .filter(entry => entry.what is :missed(_, :prepare(_, _)))
+    .map(entry => entry.time / 1000 - 1)
+  expect tries
+    == [
+      0, 50, 150, 350, 750, 1550, 3150, 6350, 12_750, 25_550, 51_150, 102_350, 162_350, 222_350,
+    ][..count]
+}
+
 test "requests to a node that's down begin in order when it's back" {
   asked = played(calls(3, "b") + "at 0s crash b for 2s").filter(entry => entry.what is :asked(_))
   expect asked.map(entry => (entry.time, entry.what))
