@@ -91,7 +91,9 @@ fn Parser.event(edit self, time: Micros, words: [Str]) -> Event {
       (kind, limit) = change_terms(name, time, words[4..4 + count])
       @add_change(name, @shard(via), kind, limit, words[5 + count..])
     }
-    ["withdraw", target, "as", name, "via", via] => @add_withdrawal(name, @shard(via), target)
+    ["withdraw", target, "as", name, "via", via] => @add_withdrawal(name, @shard(via), target, none)
+    ["withdraw", target, "as", name, "via", via, "within", length] =>
+      @add_withdrawal(name, @shard(via), target, time_limit(length))
     ["call", name, "via", via, ":", ..] => {
       @add_call(name, time, words[5..])
       @add_pricing(name, time, @shard(via))
@@ -130,7 +132,7 @@ fn time_limit(word: Str) -> Limit {
 
 table event_form(keyword: Str) -> Str {
   "change"   => "change NAME via SHARD [from TIME] [within TIME]: WRITE; WRITE..."
-  "withdraw" => "withdraw CHANGE as NAME via SHARD"
+  "withdraw" => "withdraw CHANGE as NAME via SHARD [within TIME]"
   "call"     => "call NAME via SHARD: plan PLAN seconds N [started TIME]"
   "reprice"  => "reprice CALL via SHARD"
   "crash"    => "crash SHARD for TIME"
@@ -161,7 +163,13 @@ fn Parser.add_change(
   :change(id.number)
 }
 
-fn Parser.add_withdrawal(edit self, name: Str, coordinator: NodeId, target_name: Str) -> Event {
+fn Parser.add_withdrawal(
+  edit self,
+  name: Str,
+  coordinator: NodeId,
+  target_name: Str,
+  limit: Limit?,
+) -> Event {
   target =
     @target(target_name) else refuse("no scheduled change '{target_name}' comes before this line")
   id = @new_change_id(name, coordinator)
@@ -169,7 +177,7 @@ fn Parser.add_withdrawal(edit self, name: Str, coordinator: NodeId, target_name:
     ..@scenario.changes[target.change.number].change,
     id,
     kind: :withdrawal(target),
-    limit: none,
+    limit,
   }
 
   @scenario.changes.push(NamedChange { name, change })

@@ -136,7 +136,7 @@ fn complaint_after_undo(event: Str) -> Text {
 
 test complaint_after_undo {
   "withdraw rise as again via a"    => "accepted"
-  "withdraw rise via a"             => "expected at TIME withdraw CHANGE as NAME via SHARD"
+  "withdraw rise via a"             => "expected at TIME withdraw CHANGE as NAME via SHARD [within TIME]"
   "withdraw cut as x via a"         => "no scheduled change 'cut' comes before this line"
   "withdraw undo as x via a"        => "no scheduled change 'undo' comes before this line"
   "withdraw below as x via a"       => "no scheduled change 'below' comes before this line"
@@ -165,4 +165,18 @@ test complaint_about_terms {
 test "a change's limit comes once, after any `from`" {
   expect complaint_about_terms(each("within", "within 1s within 1s", "within 1s from 2s"))
     == "expected at TIME change NAME via SHARD [from TIME] [within TIME]: WRITE; WRITE..."
+}
+
+test "a withdrawal has its own limit, or none" {
+  parsed = parse(
+    shards + """
+      at 1s change rise via a from 9s within 1ms: local rate 1
+      at 2s withdraw rise as undo via a within 2ms
+      at 2s withdraw rise as again via a
+      """
+  )
+
+  expect parsed.changes.map(named => named.change.limit) == [1000, 2000, none]
+  expect complaint_after_undo("withdraw rise as x via a within 0s")
+    == "'0s' is too short: a limit can't be zero"
 }

@@ -332,3 +332,39 @@ test "a limit runs from when the change begins, and doesn't outlast its coordina
     ann    8000.000  8000.000  2.000  -        basic@launch  local@rise       60     12
     """)
 }
+
+test "a withdrawal ends at its own limit, and not at its change's" {
+  report = reported_abroad("""
+    at 1s change promo via plans from 60s within 100ms: local rate 5
+    at 2s isolate home for 1s
+    at 2s withdraw promo as hasty via plans within 300ms
+    at 2s withdraw promo as undo via plans
+    at 61s call ann via plans: plan basic seconds 60
+    """)
+
+  expect report == ok_with("""
+    change     begun  timestamp    wait  finished  proposals
+    launch     0.000      5.001   7.007     9.007  abroad 5.001, home 5.001, plans 4.000
+    promo   1000.000   1005.501   8.008  1010.008  home 1005.501
+    hasty   2000.000    aborted       -  2300.000  -
+    undo    2000.000   3556.776  10.559  3562.559  home 3556.776
+
+    scheduled       from     starts  late by  withdrawn by  too late
+    promo      60000.000  withdrawn        -  undo          -
+
+    call  timestamp      asked   wait  held by  plan          price         seconds  cents
+    ann   61000.000  61000.000  2.000  -        basic@launch  local@launch       60     10
+    """)
+}
+
+test "a withdrawal with a long limit outlasts a shard's crash, and no call gets the price" {
+  report = reported_abroad("""
+    at 1s change promo via plans from 60s: local rate 5
+    at 2s crash home for 5s
+    at 2s withdraw promo as undo via plans within 10s
+    at 61s call ann via plans: plan basic seconds 60
+    """)
+
+  expect report.rules_held and report.text.contains("withdrawn        -  undo ")
+  expect report.text.contains("local@launch       60     10\n")
+}
