@@ -69,6 +69,11 @@ test "a crash or a long silence aborts a change that lacks votes" {
   for shard in 1..=2 { expect round.step(:vote(shard, 110), around(201)) == [] }
 }
 
+test "a limit doesn't end a commit wait" {
+  var round = waiting_for_130()
+  expect round.step(:limit_reached, around(103)) == [] and round.stage == :waiting(130)
+}
+
 test "the outcome is repeated until every participant confirms it" {
   var round = waiting_for_130()
   _ = round.step(:commit_wait_over, around(200))

@@ -91,6 +91,9 @@ fn Simulation.perform(edit self, task: Task, scenario: Scenario) {
     :play(event) => @play(event, scenario)
     :arrive(id, is_repeat) => @arrive(id, is_repeat)
     :fire(node, crashes, _) | :restart(node, crashes) if crashes < @machines[node].crashes => {}
+    // Firing a spent limit would read the clock, and one that's then out of its bounds alters
+    // waits.
+    :fire(node, _, :limit_reached(id)) if @cluster.nodes[node].rounds[id].stage is not :voting => {}
     :fire(node, _, timer) => @prompt(node, :timer(timer))
     :restart(node, _) => @restart(node)
     :set_clock(node) => @set_clock(node)
