@@ -1,6 +1,7 @@
 // Invented scenarios have many changes, calls and faults under way at once.
 import ./audit { Rule }
 import ./bill { Call }
+import ./change { Change, Limit }
 import ./fate { fates }
 import ./parser
 import ./record { Record }
@@ -226,4 +227,110 @@ test "invented schedules start on time and late, are withdrawn in time and late,
   }
 
   expect [on_time, late, withdrawn, too_late].all(count => count >= 5) and held > 0
+}
+
+// Most changes and withdrawals get a limit. Without jitter, a vote often arrives just at it.
+fn invented_with_limits(seed: Int, shards: FewShards, bad_clocks: Bool) -> Scenario {
+  var scene = invented(seed, shards, bad_clocks, true), rng = random.new(seed)
+  if rng.below(2) == 0 { scene.network.jitter = 0 }
+  for edit named in scene.changes[1..] {
+    longest_ms = [0, 3, 60, 400, 10_000][rng.below(5)]
+    named.change.limit = Limit.of(rng.between(0, longest_ms) * timing.millisecond + rng.below(2))
+  }
+
+  scene
+}
+
+fn entries_of(scene: Scenario, seed: Int) -> List<simulation.Entry> {
+  var entries = List<simulation.Entry>()
+  simulation.run(scene, seed, entry => entries.push(entry))
+  entries
+}
+
+// A slow model: when a change with this limit is aborted, by the entries from its beginning on.
+fn model_abort(change: Change, limit: Limit, entries: [simulation.Entry]) -> Int? {
+  deadline = entries[0].time + limit
+  var missing = Set.of(change.writes.keys()), has_crashed = false
+  for entry in entries {
+    if entry.node != change.id.coordinator { continue }
+    match entry.what {
+      :crashed if entry.time <= deadline => has_crashed = true
+      :restarted if has_crashed => return entry.time
+      :received(from, :vote(id, _)) if id == change.id and entry.time < deadline =>
+        _ = missing.swap_remove(from)
+      else => {}
+    }
+
+    if missing.is_empty() { return none }
+  }
+
+  deadline
+}
+
+test "a change with a limit is aborted just when a plain model says, and otherwise commits" (
+  seed: Int,
+  shards: FewShards,
+  bad_clocks: Bool,
+) {
+  scene = invented_with_limits(seed, shards, bad_clocks)
+  (entries, run) = (entries_of(scene, seed), Record.of_run(scene, seed))
+  for number, ended in run.changes {
+    change = scene.changes[number].change
+    limit = change.limit else continue
+    if model_abort(change, limit, entries[ended.begun_turn..]) is some(time) {
+      expect ended.outcome == :aborted and ended.finished_at == time
+    } else {
+      expect ended.timestamp() is not none
+    }
+  }
+}
+
+test "no limit breaks a rule, or has a call billed by an aborted change" (
+  seed: Int,
+  shards: FewShards,
+  bad_clocks: Bool,
+) {
+  scene = invented_with_limits(seed, shards, bad_clocks)
+  run = Record.of_run(scene, seed)
+  expect broken_rules(scene, run).all(rule => bad_clocks and rule is :real_order | :hidden)
+  for id, pricing in run.pricings {
+    expect pricing.bill is some(bill) and bill.cents() == model_cents(scene, run, id)
+  }
+}
+
+test "a limit that comes after the last vote alters no step of a run" (
+  seed: Int,
+  shards: FewShards,
+  bad_clocks: Bool,
+  spare: u16,
+) {
+  var scene = invented(seed, shards, bad_clocks, true)
+  unlimited = entries_of(scene, seed)
+  for number, change in Record.of_run(scene, seed).changes {
+    stamped_at = change.stamped_at else continue
+    scene.changes[number].change.limit = Limit.of(stamped_at - change.begun_at + 1 + spare)
+  }
+
+  expect entries_of(scene, seed) == unlimited
+}
+
+test "runs with limits reach aborts at them, votes just at them, and commits on both sides" {
+  var aborts = 0, ties = 0, in_time = 0, late = 0
+  for seed in 0..20 {
+    scene = invented_with_limits(seed, 4, false)
+    entries = entries_of(scene, seed)
+    for number, change in Record.of_run(scene, seed).changes {
+      deadline = change.begun_at + (scene.changes[number].change.limit else continue)
+      if change.outcome == :aborted and change.finished_at == deadline { aborts += 1 }
+      if change.timestamp() is not none {
+        if change.finished_at <= deadline { in_time += 1 } else { late += 1 }
+      }
+
+      ties += entries.count(entry => {
+        entry.time == deadline and entry.what is :received(_, :vote(id, _)) and id.number == number
+      })
+    }
+  }
+
+  expect [aborts, ties, in_time, late].all(count => count >= 5)
 }

@@ -99,3 +99,25 @@ test "$(grep -c '^k1500[01]. .*local@c15000 ' out)" = 20
 { schedules 99s; echo 'at 99005ms crash c for 101s'; } > stuck_schedules
 timeout 60 "$PROGRAM" run stuck_schedules > out
 test "$(grep -c 'local@c1...[02468] ' out)" = 100000
+
+# The longest limit is reached after half a million requests for one vote.
+{
+  shards
+  echo 'at 365d isolate b for 365d'
+  echo 'at 365d change rise via a within 365d: local rate 1'
+} > longest_limit
+timeout 60 "$PROGRAM" run longest_limit > out
+grep -q '^rise  *31536000000.000  *aborted  *-  *63072000000.000 ' out
+
+# Each of 40,000 changes has its own limit, and holds calls while one of its shards is down. The
+# votes take 6352ms, so only the limits above that are long enough.
+{
+  shards
+  echo 'shard c holds prices roam'
+  echo 'at 1s crash c for 5s'
+  seq 40000 | sed 's/.*/at 2s change c& via a within &ms: local rate &; roam rate &/'
+  seq 40000 | sed 's/.*/at 3s call k& via a: plan basic seconds 1/'
+} > limited
+timeout 60 "$PROGRAM" run limited > out
+test "$(grep -c ' aborted ' out)" = 6352
+test "$(grep -c ' local@launch ' out)" = 40000
