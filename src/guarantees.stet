@@ -216,6 +216,37 @@ pub proof fn shards_agree(cluster: Cluster, id: ChangeId, one: NodeId, other: No
   heard_from_coordinator(cluster, id, other)
 }
 
+// An aborted change, at its limit or otherwise, is committed on no shard and leaves no version
+// there. By the time that its round is over, each of its shards has recorded the abort.
+pub proof fn aborts_everywhere(cluster: Cluster, id: ChangeId, node: NodeId) {
+  require cluster.has_ended(id, :aborted) and node < cluster.nodes.size
+
+  spec shard = cluster.nodes[node].shard
+  spec round = cluster.nodes[id.coordinator].rounds[id]
+  claim shard.outcomes.get(id) is none | some(:aborted)
+  claim if round.is_over() and round.change.writes.has(node) { shard.outcomes.get(id) == :aborted }
+  claim every name: Text {
+    every version: Version {
+      if shard.holds(name, version) { version.change != id }
+    }
+  }
+
+  heard_from_coordinator(cluster, id, node)
+  if round.is_over() and round.change.writes.has(node) {
+    prove cluster.nodes[id.coordinator].believes(node, :confirmation(id))
+  }
+}
+
+// Nobody is billed by an aborted change, even by a bill that was made before the abort.
+pub proof fn no_bill_is_aborted(then: Cluster, later: Cluster, bill: Bill, version: Version) {
+  require then.confirms(bill) and later.keeps_answers_of(then)
+  require bill.plan_version == version or bill.price_version == version
+
+  claim not later.has_ended(version.change, :aborted)
+
+  bills_by_the_tariff_in_force(then, later, bill)
+}
+
 // Once a shard has heard a change's outcome, it holds all that the change wrote there if it was
 // committed and isn't withdrawn, and nothing else from that change.
 pub proof fn stores_what_was_written(cluster: Cluster, item: Item, version: Version) {

@@ -90,6 +90,7 @@ pub spec fn Node.may_do(self, action: Action) -> Bool {
     :send(to, message) => @stands_by(to, message)
     :tell(:finished(id, outcome)) => @has_decided(id, outcome)
     :tell(:applied(id, outcome)) => @shard.outcomes.get(id) == outcome
+    :set_timer(delay, :limit_reached(id)) => @change(id) is some(change) and change.limit == delay
     else => true
   }
 }
@@ -100,6 +101,11 @@ pub spec fn Node.may_announce(self, notice: Notice, now: Reading) -> Bool {
     not @has_decided(id, outcome)
       and if outcome is :committed(timestamp) { timestamp < now.earliest }
   }
+}
+
+// Whether the change has a limit of its own, and has been aborted.
+pub spec fn Node.has_aborted_limited(self, id: ChangeId) -> Bool {
+  @has_decided(id, :aborted) and @change(id) is some(change) and change.limit is not none
 }
 
 // Whether all that the node has committed has a timestamp before this time.
@@ -149,6 +155,22 @@ pub fn Node.handle(edit self, prompt: Prompt, now: Reading) -> List<Action> {
       result.has(:tell(:finished(id, :committed(timestamp))))
     } else {
       result.has(:set_timer(timestamp + 1 - now.earliest, :commit_wait(id)))
+    }
+  }
+
+  // A change's limit is timed from when it begins, and aborts it if a vote is still missing.
+  claim if prompt is :begin(change) and change.limit is some(limit) {
+    result.has(:set_timer(limit, :limit_reached(change.id)))
+  }
+
+  claim if prompt is :timer(:limit_reached(id)) and (old @rounds).get(id)?.stage is some(:voting) {
+    result.has(:tell(:finished(id, :aborted)))
+  }
+
+  // Nothing else aborts such a change, but a crash.
+  claim every id: ChangeId {
+    if @has_aborted_limited(id) and not (old self).has_aborted_limited(id) {
+      prompt is :restart or (prompt is :timer(:limit_reached(due)) and due == id)
     }
   }
 
@@ -210,6 +232,11 @@ pub fn Node.receive(edit self, from: NodeId, message: Message, now: Reading) -> 
 
   claim every action in result {
     if action is :tell(notice) { (old self).may_announce(notice, now) }
+  }
+
+  // No message aborts a change.
+  claim every id: ChangeId {
+    @has_decided(id, :aborted) == (old self).has_decided(id, :aborted)
   }
 
   // No message alters a call, and a bill is for the call that has its number.

@@ -49,12 +49,13 @@ pub spec fn Round.allows(self, timestamp: Micros) -> Bool {
 }
 
 // A round sends each participant all of its writes, announces only the outcome that it has reached,
-// and speaks for no shard or pricer.
+// and speaks for no shard or pricer. A timer for its limit runs for the whole limit.
 pub spec fn Round.may_do(self, action: Action) -> Bool {
   match action {
     :send(_, :decision(id, outcome)) | :tell(:finished(id, outcome)) =>
       id == @change.id and @stage == :decided(outcome)
     :send(to, :prepare(id, share)) => id == @change.id and @change.asks(to, share)
+    :set_timer(delay, :limit_reached(id)) => id == @change.id and @change.limit == delay
     :tell(:stamped(_, _)) | :set_timer(_, _) => true
     else => false
   }
@@ -104,6 +105,16 @@ pub fn Round.step(edit self, cue: Cue, now: Reading) -> List<Action> {
   // It's announced once, in the step that decides it.
   claim result.count(action => action is :tell(:finished(_, _)))
     == if @stage is :decided(_) and old @stage is not :decided(_) { 1 } else { 0 }
+
+  // No message aborts a change.
+  claim if cue is :vote(_, _) | :confirmation(_) {
+    (@stage == :decided(:aborted)) == (old @stage == :decided(:aborted))
+  }
+
+  // A change with a limit is aborted just if it's still waiting for a vote then, or at a restart.
+  claim if @change.limit is not none and old @stage != :decided(:aborted) {
+    (@stage == :decided(:aborted)) == (old @stage is :voting and cue is :limit_reached | :restart)
+  }
 
   // It waits no longer than its clock requires.
   claim if cue is :commit_wait_over | :restart and @stage is :waiting(timestamp) {
