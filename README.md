@@ -7,6 +7,7 @@ Billing shards commit tariff changes with timestamps from uncertain clocks, and 
     tmp/main trace scenarios/crash.txt           # every step, with the true time and the clock's range
     tmp/main run scenarios/lying-clock.txt       # what a clock outside its bounds can break
     tmp/main run scenarios/schedule.txt          # changes that are scheduled and withdrawn
+    tmp/main run scenarios/limit.txt             # changes with time limits of their own
     tmp/main invent --seed 7 | tmp/main run -    # a random scenario. --bad-clocks adds jumps
     tmp/main invent --schedules                  # adds schedules, withdrawals and calls around them
 
@@ -39,8 +40,8 @@ Start reading at src/node.stet, which joins round.stet, shard.stet and pricer.st
     shard NAME holds plans|prices NAME...
     clock SHARD [doubt TIME] [offset TIME] [drift PPM]
     network [delay TIME] [jitter TIME] [loss PERCENT] [repeat PERCENT]
-    at TIME change NAME via SHARD [from TIME]: WRITE; WRITE...
-    at TIME withdraw CHANGE as NAME via SHARD
+    at TIME change NAME via SHARD [from TIME] [within TIME]: WRITE; WRITE...
+    at TIME withdraw CHANGE as NAME via SHARD [within TIME]
     at TIME call NAME via SHARD: plan PLAN seconds N [started TIME]
     at TIME reprice CALL via SHARD
     at TIME crash SHARD for TIME
@@ -67,6 +68,21 @@ They add this table to the report:
     rise       60000.000  60000.000        -  -             regret
     promo      90000.000  withdrawn        -  undo          -
 
+## Time limits
+A change waits 3.15 s for its votes. With `within`, a change or a withdrawal waits that long instead, counted from its `begun` time. If a vote is still missing then, it's aborted. In scenarios/limit.txt, a shard is down for five seconds:
+
+    at 1s crash abroad for 5s
+    at 2s change rise via plans within 200ms: local rate 12; roam rate 60
+    at 2s withdraw promo as undo via plans within 10s
+
+The rise gives up early and lets go of the calls that it held, while the withdrawal outlasts the crash:
+
+    change     begun  timestamp    wait  finished  proposals
+    rise    2000.000    aborted       -  2200.000  home 2006.001
+    undo    2000.000   8359.176  15.361  8367.361  abroad 8359.176
+
+**A limit doesn't end a commit wait.** A change whose votes are in before its limit commits after the usual wait, even if it then finishes after the limit. The wait grows with the clocks' doubt, and a bad clock can draw it out further. NOTES.md says why it's kept.
+
 ## What's proved
 These hold for any number of nodes, however messages are lost, repeated or reordered, and whenever nodes restart (src/guarantees.stet and src/cluster.stet).
 
@@ -76,6 +92,7 @@ While clocks stay within their bounds:
 
 Whatever the clocks say:
 - A committed change has a vote from every participant, and a timestamp no lower than any of their proposals. How a change ended is never taken back, and no two shards disagree about it.
+- An aborted change is committed on no shard and bills no call. Its coordinator counts it as over only when every participant has recorded the abort.
 - A commit is announced only once its coordinator's clock says that the timestamp has passed, and no later step announces it again, however often the clock is set.
 - A shard holds only what committed changes wrote to it, at their timestamps. Once it has heard of a commit, it holds all that the change wrote there, unless a withdrawal committed in time, and a coordinator counts a change as over only when that's so of every participant.
 - A read gets the last version of its item to start at or before its timestamp, of those that are committed and not withdrawn in time, or nothing if there's none. That counts changes and withdrawals that commit after it's answered, so it always gets the same answer. Between equal starts the higher timestamp wins, and then the change with the higher number.
@@ -90,6 +107,7 @@ These are proved of single functions:
 - Only an undecided change to a read's own item holds it. A scheduled one holds none before its `from`. A withdrawal holds none before that either, and none at all if the shard proposed too late. The shard names the lowest proposal that's in the way.
 - A timestamp is no higher than the votes and the coordinator's clock at the start require, and a commit wait's timer is set for exactly the time that the clock says is left.
 - A coordinator that's told of a setting during a commit wait announces the change if its timestamp has surely passed, and otherwise waits for exactly what's now left. That it's told of the right settings is only tested.
+- A node that begins a change with `within` sets a timer for the whole limit, and never a shorter one. If the change is still waiting for a vote when that fires, it's aborted. Nothing else aborts it but a restart, and nothing does once it has its timestamp. That the timer fires on time, and before any vote in that microsecond, is only tested.
 
 ## Where the proofs stop
 - They say that nothing wrong happens, and not that anything happens. Nodes that ignored every message would meet them.
@@ -100,6 +118,7 @@ These are proved of single functions:
 - Tested on random runs, with and without schedules: that every change and call finishes once, and that each participant hears the outcome. The runs are compared with the audit and with a plain model, and every write is read back.
 - Also tested on random cases: that a held read is answered as soon as the last change in its way is decided, that the trace accounts for every message and commit wait, and that a time is read exactly or refused.
 - Tested on random runs around settings: that a change is announced just when a node that looked at every setting would, that a read is held by the clock no longer than by such a node, and that with good clocks and no jumps a change is announced within a microsecond of its clock allowing it, whatever the drift.
+- Tested on random runs with limits: that a change is aborted just when a plain model says, that the audit and the bills still agree, and that a limit which comes after the last vote alters no step of the run.
 - Tested on examples: the parser, what's printed, the speed of large runs, that `from` raises no proposal and lengthens no commit wait, that an idle setting isn't in the trace, and that the simulator's losses, repeats, delays and outages really happen.
 - The audit is tested on forged runs at the edge of each rule, and its check of the order against one that compares every pair. It sees a shard's versions only through the calls that a scenario prices.
 - Checked on every step, with a panic if false: a change begins only once and on its own coordinator, a message comes from the node that may send it, and a shard is only told to commit what it voted for, at or above its proposal.

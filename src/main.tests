@@ -7,6 +7,8 @@ const lying_clock: Str = embed "../scenarios/lying-clock.txt"
 const lying_clock_report: Str = embed "../scenarios/lying-clock.out"
 const schedule: Str = embed "../scenarios/schedule.txt"
 const schedule_report: Str = embed "../scenarios/schedule.out"
+const limit: Str = embed "../scenarios/limit.txt"
+const limit_report: Str = embed "../scenarios/limit.out"
 
 fn with_tool(scene: fn()) {
   scenarios.run(main, autostart: false, files: [("crash", crash)], scene)
@@ -133,6 +135,12 @@ test "an invented scenario plays the same way for one seed, and not for another"
     played = run_command("run - --seed 5", input: input)
     expect played.exit_code == 0 and run_command("run - --seed 5", input: input) == played
     expect run_command("run - --seed 6", input: input).stdout != played.stdout
+  })
+}
+
+test "one change gives up on a shard early, while another waits for it" with scenarios {
+  with_tool(() => {
+    expect run_command("run -", input: limit) == CommandResult { stdout: limit_report }
   })
 }
 
