@@ -86,28 +86,34 @@ The rise gives up early and lets go of the calls that it held, while the withdra
 ## What's proved
 These hold for any number of nodes, however messages are lost, repeated or reordered, and whenever nodes restart (src/guarantees.stet and src/cluster.stet).
 
-While clocks stay within their bounds:
+If every clock has stayed within its bounds since the run began:
 - A change begun after another finished gets a larger timestamp.
-- No shard holds a version, and no bill shows one, until its timestamp has passed.
+- No shard stores a change, and no bill shows one, until its timestamp has passed.
+
+Once any clock has been out of its bounds, those two aren't promised for the rest of the run, even after it's set right.
 
 Whatever the clocks say:
-- A committed change has a vote from every participant, and a timestamp no lower than any of their proposals. How a change ended is never taken back, and no two shards disagree about it.
-- An aborted change is committed on no shard and bills no call. Its coordinator counts it as over only when every participant has recorded the abort.
-- A commit is announced only once its coordinator's clock says that the timestamp has passed, and no later step announces it again, however often the clock is set.
-- A shard holds only what committed changes wrote to it, at their timestamps. Once it has heard of a commit, it holds all that the change wrote there, unless a withdrawal committed in time, and a coordinator counts a change as over only when that's so of every participant.
-- A read gets the last version of its item to start at or before its timestamp, of those that are committed and not withdrawn in time, or nothing if there's none. That counts changes and withdrawals that commit after it's answered, so it always gets the same answer. Between equal starts the higher timestamp wins, and then the change with the higher number.
+- A committed change has a vote from every shard that it writes to, and a timestamp no lower than any of their proposals. How a change ended is never taken back, and no two shards disagree about it.
+- An aborted change is committed on no shard and bills no call.
+- A commit is announced only once its coordinator's clock says that the timestamp has passed. No later step announces it again, however often the clock is set.
+- A shard stores only what committed changes wrote to it, at their timestamps. Once it has heard of a commit, it stores all that the change wrote there, unless the change is withdrawn in time.
+- A coordinator counts a commit or an abort as delivered only once each of the change's shards has recorded it.
+- A read gets the last version of its plan or price to start at or before its timestamp, or nothing if there's none. Only versions that are committed, and not withdrawn in time, count. Between equal starts the higher timestamp wins, and then the change further down the scenario.
+- Nothing that commits later alters a read's answer.
+- A bill is for the call that was asked about. It has the plan that was in force at the call's start, and that plan's price at that time, so two bills for one call have the same tariff and amount.
 - No call is billed by a change whose timestamp or `from` is after the call's start.
-- No call is billed by a change that's withdrawn in time, and a change starts with all of its writes at one time, or never. These two assume that each withdrawal is handed over with its change's own time and writes. That the parser does so is only tested.
-- A bill is for the very call that its node was asked to price under that number. It has the plan that was in force at the call's start, and that plan's price at that time, so two bills for one call have the same tariff and amount.
+- No call is billed by a change that's withdrawn in time, and a change starts with all of its writes at one time, or never. These two assume that a withdrawal carries its change's own `from` and writes. That the parser gives it those is only tested.
 
-These are proved of single functions:
-- A bill's amount is the nearest whole cent to its call's billed time, under the plan and the price on the bill.
+These are proved of single functions, and not of whole runs:
+- A bill's amount is the nearest whole cent to the cost of its call's billed time, under the plan and the price on the bill.
 - A shard proposes its clock's latest time, or else just past the last timestamp that it has promised to stay above. That it promises no more than its reads and commits need is only tested.
-- A shard answers a read at once, whatever its clock says, if it has promised to stay above that timestamp and no undecided change is in the way.
-- Only an undecided change to a read's own item holds it. A scheduled one holds none before its `from`. A withdrawal holds none before that either, and none at all if the shard proposed too late. The shard names the lowest proposal that's in the way.
-- A timestamp is no higher than the votes and the coordinator's clock at the start require, and a commit wait's timer is set for exactly the time that the clock says is left.
+- A shard's clock holds a read only if it says that the timestamp is still to come, and the shard hasn't already promised to stay above it.
+- Apart from the clock, only an undecided change to the same plan or price holds a read. A scheduled change, or its withdrawal, holds no read from before the `from` time. A withdrawal holds none at all on a shard that proposed too late. Of the changes in a read's way, the shard names the one with the lowest proposal.
+- A timestamp is no higher than the votes, and the coordinator's clock when the change began, require. A commit wait's timer is set for exactly the time that the clock says is left.
 - A coordinator that's told of a setting during a commit wait announces the change if its timestamp has surely passed, and otherwise waits for exactly what's now left. That it's told of the right settings is only tested.
-- A node that begins a change with `within` sets a timer for the whole limit, and never a shorter one. If the change is still waiting for a vote when that fires, it's aborted. Nothing else aborts it but a restart, and nothing does once it has its timestamp. That the timer fires on time, and before any vote in that microsecond, is only tested.
+- A change with `within` gets a timer for its whole limit, and is aborted if it has no timestamp when that fires. Nothing else aborts it but its coordinator's restart. Once it has a timestamp nothing does, so it may finish after its limit.
+
+Three things about limits are only tested: that the timer fires on time and before any vote in that microsecond, that a change gets its timestamp as soon as its votes are in, and that one without `within` waits 3.15 s.
 
 ## Where the proofs stop
 - They say that nothing wrong happens, and not that anything happens. Nodes that ignored every message would meet them.
