@@ -48,3 +48,74 @@ Should such a change be aborted before it gets a timestamp, as NOTES.md asks? If
     at 3s call k via a: plan basic seconds 60
 
 `x` is aborted at 2.2 s, but holds `k` until 104.55 s, which is 42 s after `c` can be reached again. If `c` crashes for an hour instead, `k` waits for that hour.
+
+## 2027-01-08, at 7d7842b
+
+**One small bug found.** It alters waits and the report's line on clocks. I saw no wrong bill.
+
+### What I tried
+I looked where the review above didn't: at the trace, held reads, fast clocks, the options, and other large inputs.
+- 20,000 random traces, checked by a separate model, with drift of up to a tenth, settings, jumps, crashes and lossy networks. It checked each clock reading, proposal, hold and release, and that the report's `asked`, `wait`, `held by` and clock lines match the trace. With good clocks, each of 93,000 commits was announced within a microsecond of its clock allowing it, and 35,000 of those were on a fast clock. All agreed.
+- 1,500 runs of `invent` into `run`, with 2 to 50 shards, 0 to 200 events, negative seeds and `--bad-clocks`. Bad options, a folder, an empty file, a full disk, and about 80 odd times, numbers and lines. Each was run or refused plainly.
+- 22 large runs. A million calls took 8 s, and a change of 200,000 writes took 0.4 s. Gap 5 has the slow one that a user is most likely to meet. Two others were slow on one price: 200,000 schedules, latest first, took 93 s, and 50,000 ordinary changes ahead of 50,000 schedules took 13 s.
+
+Each input below comes after the same four lines as those above.
+
+### Bug: a commit wait is drawn out by a bad clock that the report says wasn't seen
+
+    shard d holds prices spare
+    clock d drift 100000
+    clock b doubt 2s drift 100000
+    at 21s change x via b: local rate 12
+    at 24s call ann via a: plan basic seconds 60
+    at 10s call bob via d: plan basic seconds 60
+
+The clock on `b` is fast, but always within its bounds. It says that the timestamp of `x` has passed at 24638.929. The clock on `d` leaves its bounds, but `d` has no part in `x`, and `bob` is priced 11 s before `x` begins.
+
+**What it did.** Without the last line, `x` finishes at 24638.929, and `ann` waits 639.929. With it, `x` finishes at 25001.001, and `ann` waits 1002.001. Both runs exit with 0 and say `No clock was seen out of its bounds.` Every reading in the second run's trace is within its bounds, so nothing that's printed explains the extra 362 ms.
+
+**The right answer.** Either `x` finishes at 24638.929 in both runs, or the second report names the clock on `d`. If no clock was seen out of its bounds, rule 7 in NOTES.md has `x` announced within a microsecond of that time. If one was, the report's line is false. Commit d22e181 took that same line for a bug, where a bad clock had drawn out a wait.
+
+### More gaps for the owner to decide
+Each follows the rules in NOTES.md.
+
+**1. A change that waited for its coordinator overrides its own correction.** It begins at the restart, and `within` counts only from then.
+
+    at 1s crash a for 1h
+    at 2s change typo via a within 200ms: local rate 120
+    at 30m change fix via b: local rate 12
+    at 2h call k via a: plan basic seconds 60
+
+`typo` commits half an hour after `fix`, so `k` costs 120 cents, with exit code 0. Handing both to `a` doesn't make it safe: they begin together, and `typo` still wins if it also writes `roam`, with `clock c doubt 10ms`. Should a limit count from the line's time? Should a node keep the order of the changes that waited for it?
+
+**2. A withdrawal can finish long before its change begins, and still do nothing.** It's judged by `from`, as the ticket on schedules asked, and not by the real start.
+
+    at 1s crash a for 1h
+    at 2s change promo via a from 60s: local rate 5
+    at 30m withdraw promo as undo via b
+    at 2h call k via a: plan basic seconds 60
+
+`undo` commits at 30 minutes, and is listed as too late. `promo` begins and starts half an hour after that, and bills `k`. The exit code is 0.
+
+**3. Calls go unbilled, with exit code 0, if a plan moves to a price whose change aborted.**
+
+    shard d holds prices new
+    at 1s crash d for 5s
+    at 2s change mk via a: new rate 20
+    at 10s change move via a: basic price new
+    at 11s call k via a: plan basic seconds 60
+
+`move` commits. `k` shows `no new` and `-` for its cents, and every rule is `ok`. Pricing it again can never give it an amount. Should such a call change the exit code, or be counted under the table?
+
+**4. A clock that's wrong for nine seconds stalls its shard's changes for an hour.** The ticket on settings said that billing mustn't stand still over such a clock. Calls aren't held here, but the tariff can't be altered.
+
+    at 500ms change promo via a from 60s: local rate 5
+    at 1s jump b by 1h
+    at 2s change x via b: local rate 12
+    at 20s change y via a: local rate 20
+    at 30s withdraw promo as undo via a
+    at 61s call k via a: plan basic seconds 60
+
+Every clock is right from 10 s. Yet `y` and `undo` get timestamps above that of `x`, and finish at 3602 s. So `undo` is too late, though it began 30 s early, and `k` gets the price that was called off. This run does exit with 1, but names only `x`.
+
+**5. A day's outage takes two minutes to play.** With `at 500ms crash b for 1d` and one call a second via `a` for that day, `run` took 117 s, against 0.4 s without the crash. Each waiting call asks again every minute, as the owner chose, so the work grows with the square of the outage.
