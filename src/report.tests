@@ -368,3 +368,66 @@ test "a withdrawal with a long limit outlasts a shard's crash, and no call gets 
   expect report.rules_held and report.text.contains("withdrawn        -  undo ")
   expect report.text.contains("local@launch       60     10\n")
 }
+
+fn reported_abc(lines: Str) -> Report {
+  reported(lines, """
+    shard a holds plans basic
+    shard b holds prices local
+    shard c holds prices roam
+    at 0s change launch via a: basic price local; local rate 10; roam rate 50
+    """)
+}
+
+test "a change that waited an hour for its coordinator doesn't override its correction" {
+  report = reported_abc("""
+    at 1s crash a for 1h
+    at 2s change typo via a: local rate 120
+    at 30m change fix via b: local rate 12
+    at 2h call ann via a: plan basic seconds 60
+    """)
+
+  expect report == ok_with("""
+    change        begun    timestamp   wait     finished  proposals
+    launch        0.000        5.001  7.007        9.007  a 4.000, b 5.001, c 5.001
+    typo    3601000.000      aborted      -  3601000.000  -
+    fix     1800000.000  1800004.000  8.006  1800008.006  b 1800004.000
+
+    call    timestamp        asked   wait  held by  plan          price      seconds  cents
+    ann   7200000.000  7200000.000  2.000  -        basic@launch  local@fix       60     12
+    """)
+}
+
+test "what waited its whole limit is aborted at the restart, and what waited less begins" {
+  report = reported_abc("""
+    at 500ms change promo via b from 60s: local rate 5
+    at 1s crash a for 5s
+    at 2s change patient via a from 5s within 20s: local rate 12
+    at 2s withdraw promo as undo via a
+    at 2s call ann via a: plan basic seconds 60
+    at 2850ms change stale via a: roam rate 70
+    at 2850001us change fresh via a: roam rate 60
+    at 5500ms change hasty via a within 500ms: local rate 2
+    at 7s call bob via a: plan basic seconds 60
+    at 61s call cy via a: plan basic seconds 60
+    """)
+
+  expect report == ok_with("""
+    change      begun  timestamp    wait  finished  proposals
+    launch      0.000      5.001   7.007     9.007  a 4.000, b 5.001, c 5.001
+    promo     500.000    504.250   8.506   508.506  b 504.250
+    patient  6000.000   6008.001  13.010  6015.010  b 6008.001
+    undo     6000.000    aborted       -  6000.000  -
+    stale    6000.000    aborted       -  6000.000  -
+    fresh    6000.000   6008.001  13.010  6015.010  c 6008.001
+    hasty    6000.000    aborted       -  6000.000  -
+
+    scheduled       from     starts   late by  withdrawn by  too late
+    promo      60000.000  60000.000         -  -             -
+    patient     5000.000   6008.001  1008.001  -             -
+
+    call  timestamp      asked   wait  held by  plan          price          seconds  cents
+    ann    2000.000   6000.000  2.000  -        basic@launch  local@launch        60     10
+    bob    7000.000   7000.000  2.000  -        basic@launch  local@patient       60     12
+    cy    61000.000  61000.000  2.000  -        basic@launch  local@promo         60      5
+    """)
+}
