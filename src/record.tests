@@ -1,3 +1,4 @@
+import random
 import ./parser
 
 // The clocks are set at 10s, so their doubt is then 4ms, and grows by 1us every 2ms. Left alone,
@@ -235,4 +236,51 @@ test "a limit that isn't reached doesn't keep another wait from following a fast
     """)
 
   expect record.out_of_bounds.is_empty() and record.changes[2].finished_at == 6_640_748
+}
+
+// From microseconds to an hour.
+fn any_length(edit rng: random.Rng) -> Micros {
+  rng.between(1, [3, 200_000, 10_000_000, 3_600_000_000][rng.below(4)])
+}
+
+// A change, a scheduled change or a withdrawal of `promo`, for `c` to coordinate. Each needs a vote
+// from `h`, which takes 2ms.
+fn any_request(edit rng: random.Rng, name: Str, limit: Micros?) -> Text {
+  within = limit.map(length => " within {length}us") else ""
+  match rng.below(3) {
+    0 => "change {name} via c{within}: local rate 1; spare rate 1"
+    1 => "change {name} via c from 1d{within}: local rate 1"
+    else => "withdraw promo as {name} via c{within}"
+  }
+}
+
+const promo = "at 1s change promo via p from 1d: local rate 5\n"
+
+test "nothing commits that waited its whole limit for its coordinator, and the rest get it all" (
+  seed: Int,
+) {
+  back = 7_200_000_000
+  var rng = random.new(seed), waits = List<(Micros, Micros)>()
+  var lines = promo + "at {back - 1}us crash c for 1us\nat 2s crash c for {back - 2_000_001}us\n"
+  lines += "at {back}us jump c by {rng.between(-1, 0)}h\n"
+  for i in 0..20 {
+    own_limit: Micros? = if rng.below(3) == 0 { none } else { any_length(edit rng) }
+    limit = own_limit else 3_150_000
+    waited = [0, limit - 1, limit, limit + 1, any_length(edit rng)][rng.below(5)]
+    lines += "at {back - waited}us {any_request(edit rng, "x{i}", own_limit)}\n"
+    waits.push((waited, limit))
+  }
+
+  for i, change in across_a_setting(lines).changes[2..] {
+    (waited, limit) = waits[i]
+    expect change.begun_at == back and change.outcome == change.applied[1].1
+    if waited >= limit {
+      expect change.outcome == :aborted and change.finished_at == back
+      expect change.proposals.is_empty()
+    } else if limit <= 2000 {
+      expect change.outcome == :aborted and change.finished_at == back + limit
+    } else {
+      expect change.timestamp() is not none
+    }
+  }
 }
