@@ -15,6 +15,7 @@
 9. Whatever the clocks say, no call is billed by a change before that change starts, or by one that's withdrawn in time.
 10. A change that's aborted, at its limit or otherwise, is aborted on all of its shards, and bills no call.
 11. While its coordinator stays up, a change that's waiting for a vote isn't aborted before its limit.
+12. A change that waited its whole limit for its coordinator never commits.
 
 ## Other rules
 - A price is cents per minute, and a plan names a price, some free seconds and a billing step. A call is priced whole by the tariff at its start, and rounded once, to the nearest cent, with a half going up.
@@ -32,6 +33,7 @@
 - A change whose votes are in before its limit commits after the usual wait, even if that ends after the limit. Finishing late doesn't change the exit code.
 - Shards have no replicas, so a read that waits for a change waits as long as its coordinator is down. Every crash ends in a restart.
 - A crash loses a node's timers, the reads that it was holding and the packets that reach it while it's down. A change or a call that's handed to it meanwhile begins when it's back.
+- A change or a withdrawal that has waited by then for its whole limit or longer, counted from its line's time, begins and is aborted at the restart. It asks for no votes, and its shards hear of the abort as usual. Only the wait to begin counts: one that had its timestamp before the crash still commits.
 - A request is repeated after 50 ms, and then at doubling pauses of up to a minute. A node's messages to itself take no time, but come after the scenario's other events of that microsecond.
 - A call's timestamp is its `started` time, which is its line's time by default. It can't be priced before that.
 - A call whose plan or price didn't exist yet has no amount, and shows `-`. One that's held by `(clock)` reached a shard whose clock said that it hadn't started yet, and which had no read or commit that late.

@@ -28,7 +28,7 @@ pub fn Kind.takes_effect(self, timestamp: Micros) -> Micros? {
   }
 }
 
-// How long a change may wait for its votes, in elapsed time from when it begins.
+// How long a change may wait for its coordinator, and then for its votes, in elapsed time.
 pub type Limit = Micros where it > 0
 
 // The shards that a change writes to are its participants. A withdrawal has the writes that it
@@ -39,6 +39,9 @@ pub data Change {
   kind: Kind = :ordinary,
   limit: Limit? = none,
 }
+
+// Whether a change that has waited this long for its coordinator has waited its whole limit.
+pub spec fn Change.is_stale(self, waited: Micros) -> Bool { waited >= (@limit else 3_150_000) }
 
 // What one participant is asked to vote for.
 pub data Share { writes: Writes, kind: Kind = :ordinary }

@@ -193,14 +193,18 @@ pub fn Cluster.advance_to(edit self, time: Micros) {
 
 pub fn Cluster.prompt(edit self, node: NodeId, prompt: Prompt, reading: Reading) -> Effects {
   require node < @nodes.size
-  require if prompt is :begin(change) { change.id.coordinator == node }
+  require if prompt is :begin(change, _) { change.id.coordinator == node }
   claim @clocks_held == (old @clocks_held and reading.earliest <= @now <= reading.latest)
   claim every notice in result.notices { @bears_out(node, notice) }
   claim every notice in result.notices { (old @nodes)[node].may_announce(notice, reading) }
-  claim if prompt is :begin(change) { identical(@change(change.id), change) }
+  claim if prompt is :begin(change, _) { identical(@change(change.id), change) }
+  claim if prompt is :begin(change, waited) and change.is_stale(waited) {
+    @has_ended(change.id, :aborted)
+  }
+
   claim identical(
     @begun_at,
-    if prompt is :begin(change) {
+    if prompt is :begin(change, _) {
       (old @begun_at).with_entry(change.id, @now)
     } else {
       old @begun_at
@@ -217,7 +221,7 @@ pub fn Cluster.prompt(edit self, node: NodeId, prompt: Prompt, reading: Reading)
 
   @clocks_held = @clocks_held and reading.contains(@now)
   actions = @nodes[node].handle(prompt, reading)
-  if prompt is :begin(change) {
+  if prompt is :begin(change, _) {
     @begun_at = proof_only(@begun_at.with_entry(change.id, @now))
   } else if prompt is :price(pricing, call) {
     @asked = proof_only(@asked.with_entry((node, pricing), call))

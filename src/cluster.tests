@@ -7,7 +7,7 @@ fn commit_on(edit cluster: Cluster, node: NodeId, error: Micros) -> Micros {
   writes[node] = Map()
 
   reading = clock(cluster, error)
-  begun = cluster.prompt(node, :begin(Change { id, writes }), reading)
+  begun = cluster.prompt(node, :begin(Change { id, writes }, 0), reading)
   voted = cluster.deliver(begun.sent[0], reading)
   (delay, timer) = cluster.deliver(voted.sent[0], reading).timers[0]
 

@@ -247,8 +247,14 @@ fn entries_of(scene: Scenario, seed: Int) -> List<simulation.Entry> {
   entries
 }
 
+fn line_time(scene: Scenario, number: Size) -> Int {
+  line = scene.events.first_where(line => line.1 == :change(number)) else panic("it has a line")
+  line.0
+}
+
 // A slow model: when a change with this limit is aborted, by the entries from its beginning on.
-fn model_abort(change: Change, limit: Limit, entries: [simulation.Entry]) -> Int? {
+fn model_abort(change: Change, limit: Limit, handed_at: Int, entries: [simulation.Entry]) -> Int? {
+  if handed_at + limit <= entries[0].time { return entries[0].time }
   deadline = entries[0].time + limit
   var missing = Set.of(change.writes.keys()), has_crashed = false
   for entry in entries {
@@ -277,7 +283,8 @@ test "a change with a limit is aborted just when a plain model says, and otherwi
   for number, ended in run.changes {
     change = scene.changes[number].change
     limit = change.limit else continue
-    if model_abort(change, limit, entries[ended.begun_turn..]) is some(time) {
+    handed_at = line_time(scene, number)
+    if model_abort(change, limit, handed_at, entries[ended.begun_turn..]) is some(time) {
       expect ended.outcome == :aborted and ended.finished_at == time
     } else {
       expect ended.timestamp() is not none
@@ -298,7 +305,7 @@ test "no limit breaks a rule, or has a call billed by an aborted change" (
   }
 }
 
-test "a limit that comes after the last vote alters no step of a run" (
+test "a limit that outlasts the waits for the coordinator and the votes alters no step of a run" (
   seed: Int,
   shards: FewShards,
   bad_clocks: Bool,
@@ -308,7 +315,9 @@ test "a limit that comes after the last vote alters no step of a run" (
   unlimited = entries_of(scene, seed)
   for number, change in Record.of_run(scene, seed).changes {
     stamped_at = change.stamped_at else continue
-    scene.changes[number].change.limit = Limit.of(stamped_at - change.begun_at + 1 + spare)
+    waited = change.begun_at - line_time(scene, number)
+    voting = stamped_at - change.begun_at
+    scene.changes[number].change.limit = Limit.of(max(waited, voting) + 1 + spare)
   }
 
   expect entries_of(scene, seed) == unlimited

@@ -29,7 +29,7 @@ pub type Node {
 
 // What makes a node act, other than a message. A crash loses the node's timers.
 pub type Prompt =
-  | begin(Change)
+  | begin(Change, waited: Micros)  // It was handed over that long ago, while the node was down.
   | price(PricingId, Call)
   | timer(Timer)
   | clock_set(Timer)  // A setting has made this timer's length wrong, so it won't fire.
@@ -134,13 +134,13 @@ pub fn Node.handle(edit self, prompt: Prompt, now: Reading) -> List<Action> {
 
   claim every id: ChangeId {
     @begun(id)
-      == if prompt is :begin(change) and change.id == id { now } else { (old self).begun(id) }
+      == if prompt is :begin(change, _) and change.id == id { now } else { (old self).begun(id) }
   }
 
   claim every id: ChangeId {
     identical(
       @change(id),
-      if prompt is :begin(change) and change.id == id { change } else { (old self).change(id) },
+      if prompt is :begin(change, _) and change.id == id { change } else { (old self).change(id) },
     )
   }
 
@@ -158,8 +158,18 @@ pub fn Node.handle(edit self, prompt: Prompt, now: Reading) -> List<Action> {
     }
   }
 
-  // A change's limit is timed from when it begins, and aborts it if a vote is still missing.
-  claim if prompt is :begin(change) and change.limit is some(limit) {
+  // A change is aborted as it begins just if it's stale, and then asks for no votes.
+  claim if prompt is :begin(change, waited) {
+    @has_decided(change.id, :aborted) == change.is_stale(waited)
+  }
+
+  claim if prompt is :begin(change, waited) and change.is_stale(waited) {
+    result.has(:tell(:finished(change.id, :aborted)))
+      and every action in result { action is not :send(_, :prepare(_, _)) }
+  }
+
+  // Otherwise its limit is timed from when it begins, and aborts it if a vote is still missing.
+  claim if prompt is :begin(change, waited) and change.limit is some(limit) and waited < limit {
     result.has(:set_timer(limit, :limit_reached(change.id)))
   }
 
@@ -170,7 +180,12 @@ pub fn Node.handle(edit self, prompt: Prompt, now: Reading) -> List<Action> {
   // Nothing else aborts such a change, but a crash.
   claim every id: ChangeId {
     if @has_aborted_limited(id) and not (old self).has_aborted_limited(id) {
-      prompt is :restart or (prompt is :timer(:limit_reached(due)) and due == id)
+      match prompt {
+        :restart => true
+        :timer(:limit_reached(due)) => due == id
+        :begin(change, waited) => change.id == id and change.is_stale(waited)
+        else => false
+      }
     }
   }
 
@@ -188,7 +203,7 @@ pub fn Node.handle(edit self, prompt: Prompt, now: Reading) -> List<Action> {
   claim every action in result { action is not :tell(:priced(_, _)) }
 
   match prompt {
-    :begin(change) => @begin(change, now)
+    :begin(change, waited) => @begin(change, waited, now)
     :price(pricing, call) => @pricer.start(pricing, call)
     :timer(:votes_due(id, pause)) => @step_round(id, :votes_due(pause), now)
     :timer(:limit_reached(id)) => @step_round(id, :limit_reached, now)
@@ -262,13 +277,14 @@ pub fn Node.receive(edit self, from: NodeId, message: Message, now: Reading) -> 
   }
 }
 
-fn Node.begin(edit self, change: Change, now: Reading) -> List<Action> {
+fn Node.begin(edit self, change: Change, waited: Micros, now: Reading) -> List<Action> {
   require not @rounds.has(change.id)
 
-  round = Round(change, now)
+  var round = Round(change, now)
+  actions = round.start(waited)
   @rounds[change.id] = round
   @open_rounds.add(change.id)
-  round.start()
+  actions
 }
 
 fn Node.step_round(edit self, id: ChangeId, cue: Cue, now: Reading) -> List<Action> {

@@ -86,8 +86,8 @@ test "a scheduled change may abort, start late, or be withdrawn before it begins
   report = reported("""
     at 50s crash c for 15s
     at 51s change extra via p from 80s: spare rate 5
-    at 55s change rise via c from 60s: local rate 12
-    at 55s change promo via c from 90s: local rate 1
+    at 55s change rise via c from 60s within 11s: local rate 12
+    at 55s change promo via c from 90s within 11s: local rate 1
     at 56s withdraw promo as undo via p
     at 61s call ann via p: plan basic seconds 60
     at 90s call bob via p: plan basic seconds 60
@@ -224,6 +224,38 @@ test "committed withdrawals are listed in line order, even those of an aborted c
     """)
 }
 
+test "scheduled changes that waited too long for their coordinator never start" {
+  report = reported("""
+    at 50s crash c for 15s
+    at 51s change extra via p from 80s: spare rate 5
+    at 55s change rise via c from 60s: local rate 12
+    at 55s change promo via c from 90s: local rate 1
+    at 56s withdraw promo as undo via p
+    at 61s call ann via p: plan basic seconds 60
+    at 90s call bob via p: plan basic seconds 60
+    at 91s reprice ann via p
+    """)
+
+  expect report == ok_with("""
+    change      begun  timestamp    wait   finished  proposals
+    launch      0.000      5.001   7.007      9.007  h 5.001, p 4.000
+    extra   51000.000    aborted       -  54150.000  -
+    rise    65000.000    aborted       -  65000.000  -
+    promo   65000.000    aborted       -  65000.000  -
+    undo    56000.000  56008.001  13.010  56015.010  h 56008.001
+
+    scheduled       from   starts  late by  withdrawn by  too late
+    extra      80000.000  aborted        -  -             -
+    rise       60000.000  aborted        -  -             -
+    promo      90000.000  aborted        -  undo          -
+
+    call  timestamp      asked   wait  held by  plan          price         seconds  cents
+    ann   61000.000  61000.000  2.000  -        basic@launch  local@launch       60     10
+    bob   90000.000  90000.000  2.000  -        basic@launch  local@launch       60     10
+    ann   61000.000  91000.000  2.000  -        basic@launch  local@launch       60     10
+    """)
+}
+
 // The rest are about time limits.
 fn reported_abroad(lines: Str) -> Report {
   reported(lines, """
@@ -312,7 +344,7 @@ test "a vote in the limit's microsecond is too late, and one just before it coun
     """)
 }
 
-test "a limit runs from when the change begins, and doesn't outlast its coordinator's crash" {
+test "a limit doesn't outlast its coordinator's crash, before or after the change begins" {
   report = reported_abroad("""
     at 1s crash plans for 2s
     at 2s change rise via plans within 500ms: local rate 12
@@ -323,13 +355,13 @@ test "a limit runs from when the change begins, and doesn't outlast its coordina
     """)
 
   expect report == ok_with("""
-    change     begun  timestamp    wait  finished  proposals
-    launch     0.000      5.001   7.007     9.007  abroad 5.001, home 5.001, plans 4.000
-    rise    3000.000   3006.501  10.009  3012.009  home 3006.501
-    gouge   5000.000    aborted       -  7000.000  -
+    change     begun  timestamp   wait  finished  proposals
+    launch     0.000      5.001  7.007     9.007  abroad 5.001, home 5.001, plans 4.000
+    rise    3000.000    aborted      -  3000.000  -
+    gouge   5000.000    aborted      -  7000.000  -
 
-    call  timestamp     asked   wait  held by  plan          price       seconds  cents
-    ann    8000.000  8000.000  2.000  -        basic@launch  local@rise       60     12
+    call  timestamp     asked   wait  held by  plan          price         seconds  cents
+    ann    8000.000  8000.000  2.000  -        basic@launch  local@launch       60     10
     """)
 }
 

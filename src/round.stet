@@ -8,6 +8,7 @@ import ./timing { Micros, Reading, millisecond }
 // A change with no limit of its own is aborted if a vote is still missing after a pause this long,
 // which is the sixth.
 const last_pause_for_votes = 1600 * millisecond
+const default_limit = 2 * last_pause_for_votes - first_pause  // Those six pauses together.
 
 pub type Stage = voting | waiting(timestamp: Micros) | decided(Outcome)
 
@@ -86,7 +87,13 @@ pub fn Round.new(change: Change, now: Reading) -> Round {
   Round { change, begun: now, unconfirmed: Set.of(change.writes.keys()) }
 }
 
-pub fn Round.start(self) -> List<Action> {
+// The change has already waited this long for its coordinator, which was down.
+pub fn Round.start(edit self, waited: Micros) -> List<Action> {
+  proved require @stage is :voting
+
+  // A change that's this stale could override its own correction.
+  if waited >= (@change.limit else default_limit) { return @decide(:aborted) }
+
   requests = @ask_for_votes(first_pause)
   limit = @change.limit else return requests
 

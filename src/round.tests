@@ -32,7 +32,8 @@ fn announcement(outcome: Outcome) -> List<Action> {
 }
 
 test "each participant is sent all of its own writes" {
-  expect begun_at_100().start() == [
+  var round = begun_at_100()
+  expect round.start(0) == [
     :send(1, :prepare(id, Share { writes: prices_on(1) })),
     :send(2, :prepare(id, Share { writes: prices_on(2) })),
     :set_timer(50_000, :votes_due(id, 50_000)),

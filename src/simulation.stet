@@ -42,7 +42,8 @@ type Machine {
   crashes: Int = 0,
   down_until: Micros? = none,
   isolated_until: Micros = 0,
-  backlog: List<Prompt> = [],  // Requests whose users are waiting for it to come back up.
+  // Requests whose users are waiting for it to come back up, and since when.
+  backlog: List<(Micros, Prompt)> = [],
 }
 
 type Simulation {
@@ -104,7 +105,7 @@ fn Simulation.play(edit self, event: Event, scenario: Scenario) {
   match event {
     :change(number) => {
       change = scenario.changes[number].change
-      @prompt(change.id.coordinator, :begin(change))
+      @prompt(change.id.coordinator, :begin(change, 0))
     }
     :price(id) => @prompt(scenario.pricings[id].via, :price(id, scenario.pricings[id].call))
     :crash(node, length) => @crash(node, length)
@@ -139,14 +140,17 @@ fn Simulation.crash(edit self, node: NodeId, length: Micros) {
 fn Simulation.restart(edit self, node: NodeId) {
   @machines[node].down_until = none
   @prompt(node, :restart)
-  for request in replace(edit @machines[node].backlog, []) { @prompt(node, request) }
+  for (since, request) in replace(edit @machines[node].backlog, []) {
+    waited = @cluster.now - since
+    @prompt(node, if request is :begin(change, _) { :begin(change, waited) } else { request })
+  }
 }
 
 fn Simulation.prompt(edit self, node: NodeId, take prompt: Prompt) {
-  if @is_down(node) { return @machines[node].backlog.push(prompt) }
+  if @is_down(node) { return @machines[node].backlog.push((@cluster.now, prompt)) }
   effects = @cluster.prompt(node, prompt, @reading(node))
   match prompt {
-    :begin(change) => @note(node, :begun(change.id))
+    :begin(change, _) => @note(node, :begun(change.id))
     :price(id, _) => @note(node, :asked(id))
     :restart => @note(node, :restarted)
     // What it was waiting for has already come.

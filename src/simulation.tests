@@ -73,6 +73,12 @@ test "a vote is asked for at the usual pauses until the limit, and not at it" {
     ][..count]
 }
 
+test "a change that waited its whole limit sends its shards only the abort" {
+  heard = played("at 0s crash a for 1s\nat 0s change x via a within 1s: local rate 1")
+    .filter(entry => entry.node == 1 and entry.what is :received(_, _))
+  expect heard is [only] and only.what is :received(0, :decision(_, :aborted))
+}
+
 test "requests to a node that's down begin in order when it's back" {
   asked = played(calls(3, "b") + "at 0s crash b for 2s").filter(entry => entry.what is :asked(_))
   expect asked.map(entry => (entry.time, entry.what))
