@@ -463,3 +463,45 @@ test "what waited its whole limit is aborted at the restart, and what waited les
     cy    61000.000  61000.000  2.000  -        basic@launch  local@promo         60      5
     """)
 }
+
+test "a withdrawal asks again as its limit nears, and finds its shard back" {
+  report = reported_abc("""
+    at 500ms change promo via a from 60s: local rate 5
+    at 1s crash b for 5s
+    at 2s withdraw promo as undo via a within 6s
+    at 61s call ann via a: plan basic seconds 60
+    """)
+
+  expect report == ok_with("""
+    change     begun  timestamp    wait  finished  proposals
+    launch     0.000      5.001   7.007     9.007  a 4.000, b 5.001, c 5.001
+    promo    500.000    505.251   7.507   509.507  b 505.251
+    undo    2000.000   6583.288  13.585  6590.585  b 6583.288
+
+    scheduled       from     starts  late by  withdrawn by  too late
+    promo      60000.000  withdrawn        -  undo          -
+
+    call  timestamp      asked   wait  held by  plan          price         seconds  cents
+    ann   61000.000  61000.000  2.000  -        basic@launch  local@launch       60     10
+    """)
+}
+
+test "the last pauses before a limit are 50ms, and a change without one keeps the usual ones" {
+  report = reported_abc("""
+    at 1s isolate b for 1950ms
+    at 1s isolate c for 1970ms
+    at 2s change rise via a within 1000001us: local rate 12
+    at 2s change gouge via a within 1000001us: roam rate 90
+    at 2s change plain via a: roam rate 60
+    """)
+
+  expect report == ok_with("""
+    change     begun  timestamp    wait  finished  proposals
+    launch     0.000      5.001   7.007     9.007  a 4.000, b 5.001, c 5.001
+    rise    2000.000   2975.235   9.977  2980.727  b 2975.235
+    gouge   2000.000    aborted       -  3000.001  -
+    plain   2000.000   3556.776  10.559  3562.559  c 3556.776
+
+    call  timestamp  asked  wait  held by  plan  price  seconds  cents
+    """)
+}
