@@ -284,3 +284,16 @@ test "nothing commits that waited its whole limit for its coordinator, and the r
     }
   }
 }
+
+test "a shard that's back with time to spare gets to vote before half of that is gone, or in 50ms" (
+  seed: Int,
+) {
+  var rng = random.new(seed)
+  spare = 52_000 + any_length(edit rng)
+  outage = any_length(edit rng)
+  fault = ["crash", "isolate"][rng.below(2)]
+  request = any_request(edit rng, "x", outage + spare)
+  change = across_a_setting("{promo}at 2s {fault} h for {outage}us\nat 2s {request}").changes[2]
+  expect change.timestamp() is not none
+  expect change.stamped_at is some(time) and time <= 2_002_000 + outage + max(spare / 2, 50_000)
+}
