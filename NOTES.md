@@ -34,7 +34,8 @@
 - Shards have no replicas, so a read that waits for a change waits as long as its coordinator is down. Every crash ends in a restart.
 - A crash loses a node's timers, the reads that it was holding and the packets that reach it while it's down. A change or a call that's handed to it meanwhile begins when it's back.
 - A change or a withdrawal that has waited by then for its whole limit or longer, counted from its line's time, begins and is aborted at the restart. It asks for no votes, and its shards hear of the abort as usual. Only the wait to begin counts: one that had its timestamp before the crash still commits.
-- A request is repeated after 50 ms, and then at doubling pauses of up to a minute. A node's messages to itself take no time, but come after the scenario's other events of that microsecond.
+- A request is repeated after 50 ms, and then at doubling pauses of up to a minute. With `within`, a pause between requests for votes is at most half the time left until the limit, rounded down to a microsecond, but never under 50 ms.
+- A node's messages to itself take no time, but come after the scenario's other events of that microsecond.
 - A call's timestamp is its `started` time, which is its line's time by default. It can't be priced before that.
 - A call whose plan or price didn't exist yet has no amount, and shows `-`. One that's held by `(clock)` reached a shard whose clock said that it hadn't started yet, and which had no read or commit that late.
 - `held by` needn't name every change in a call's way. It names the one of those with the lowest proposal each time that a shard is asked, and the one whose outcome lets the read go.

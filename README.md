@@ -81,6 +81,8 @@ The rise gives up early and lets go of the calls that it held, while the withdra
     rise    2000.000    aborted       -  2200.000  home 2006.001
     undo    2000.000   8359.176  15.361  8367.361  abroad 8359.176
 
+A missing vote is asked for again after 50 ms, and then at doubling pauses of up to a minute. With `within`, a pause is at most half the time left until the limit, but never under 50 ms. So **a long limit still has long pauses:** a shard that's back may not be asked for up to a minute, and that can make a withdrawal too late.
+
 A change or a withdrawal that's handed to a crashed coordinator waits for it. If it has waited for its whole limit or longer, counted from its line's time, it's aborted at the restart. Otherwise it begins then, with its whole limit. So **a change that waited less than its limit can still overtake a later one,** and override it.
 
 **A limit doesn't end a commit wait.** A change whose votes are in before its limit commits after the usual wait, even if it then finishes after the limit. The wait grows with the clocks' doubt, and a bad clock can draw it out further. NOTES.md says why it's kept.
@@ -116,6 +118,7 @@ These are proved of single functions, and not of whole runs:
 - A coordinator that's told of a setting during a commit wait announces the change if its timestamp has surely passed, and otherwise waits for exactly what's now left. That it's told of the right settings is only tested.
 - A change that waited its whole limit for its coordinator asks for no votes as it begins. No other change is aborted as it begins.
 - Any other change with `within` gets a timer for its whole limit, and is aborted if it has no timestamp when that fires. Nothing else aborts it but its coordinator's restart. Once it has a timestamp nothing does, so it may finish after its limit.
+- When a change with `within` asks again for votes, its next pause is 50 ms, or else longer and at most half of what it counts as left until its limit. That it counts rightly, and the pauses' exact lengths, are only tested.
 
 Three things about limits are only tested: that the timer fires on time and before any vote in that microsecond, that a change gets its timestamp as soon as its votes are in, and that one without `within` waits 3.15 s for them.
 
@@ -128,7 +131,7 @@ Three things about limits are only tested: that the timer fires on time and befo
 - Tested on random runs, with and without schedules: that every change and call finishes once, and that each participant hears the outcome. The runs are compared with the audit and with a plain model, and every write is read back.
 - Also tested on random cases: that a held read is answered as soon as the last change in its way is decided, that the trace accounts for every message and commit wait, and that a time is read exactly or refused.
 - Tested on random runs around settings: that a change is announced just when a node that looked at every setting would, that a read is held by the clock no longer than by such a node, and that with good clocks and no jumps a change is announced within a microsecond of its clock allowing it, whatever the drift.
-- Tested on random runs with limits: that a change is aborted just when a plain model says, that the audit and the bills still agree, and that a limit which outlasts the waits for the coordinator and the votes alters no step of the run.
+- Tested on random runs with limits: that a change is aborted just when a plain model says, that the audit and the bills still agree, that a shard which is back in good time gets to vote, and that a limit which is too far off to abort a change or hurry a request alters no step of the run.
 - Tested on examples: the parser, what's printed, the speed of large runs, that `from` raises no proposal and lengthens no commit wait, that an idle setting isn't in the trace, and that the simulator's losses, repeats, delays and outages really happen.
 - The audit is tested on forged runs at the edge of each rule, and its check of the order against one that compares every pair. It sees a shard's versions only through the calls that a scenario prices.
 - Checked on every step, with a panic if false: a change begins only once and on its own coordinator, a message comes from the node that may send it, and a shard is only told to commit what it voted for, at or above its proposal.

@@ -305,7 +305,7 @@ test "no limit breaks a rule, or has a call billed by an aborted change" (
   }
 }
 
-test "a limit that outlasts the waits for the coordinator and the votes alters no step of a run" (
+test "a limit that's too far off to abort a change or hurry a request alters no step of a run" (
   seed: Int,
   shards: FewShards,
   bad_clocks: Bool,
@@ -317,7 +317,10 @@ test "a limit that outlasts the waits for the coordinator and the votes alters n
     stamped_at = change.stamped_at else continue
     waited = change.begun_at - line_time(scene, number)
     voting = stamped_at - change.begun_at
-    scene.changes[number].change.limit = Limit.of(max(waited, voting) + 1 + spare)
+
+    // The first pause is never shortened, and a shortened one ends halfway to the limit or later.
+    needed = if voting < 50_000 { voting } else { 2 * voting + 1 }
+    scene.changes[number].change.limit = Limit.of(max(waited, needed) + 1 + spare)
   }
 
   expect entries_of(scene, seed) == unlimited

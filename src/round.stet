@@ -26,7 +26,8 @@ pub type Round {
   pub readonly begun: Reading,
   pub readonly votes: Map<NodeId, Micros> = Map(),
   pub readonly stage: Stage = :voting,
-  unconfirmed: Set<NodeId>,  // The participants that may not have heard the outcome.
+  pub readonly elapsed: Micros = 0,  // From when it began to its latest request for votes.
+  unconfirmed: Set<NodeId>,          // The participants that may not have heard the outcome.
 }
   claim if @stage.timestamp() is some(timestamp) { @allows(timestamp) }
   // A change that has its timestamp keeps it, and can't be aborted.
@@ -123,6 +124,12 @@ pub fn Round.step(edit self, cue: Cue, now: Reading) -> List<Action> {
     (@stage == :decided(:aborted)) == (old @stage is :voting and cue is :limit_reached | :restart)
   }
 
+  // It pauses for at least 50ms between requests, and beyond that for at most half the time left.
+  claim if cue is :votes_due(_) and @stage is :voting and @change.limit is some(limit) {
+    result.last() is some(:set_timer(delay, :votes_due(_, _)))
+      and (delay == 50_000 or 50_000 < delay <= (limit - @elapsed) / 2)
+  }
+
   // It waits no longer than its clock requires.
   claim if cue is :commit_wait_over | :restart and @stage is :waiting(timestamp) {
     timestamp >= now.earliest
@@ -156,7 +163,7 @@ pub fn Round.step(edit self, cue: Cue, now: Reading) -> List<Action> {
   match (@stage, cue) {
     (:voting, :vote(from, proposal)) => @count_vote(from, proposal, now)
     (:voting, :votes_due(pause)) if @change.limit is not none or pause < last_pause_for_votes =>
-      @ask_for_votes(next_pause(pause))
+      @ask_again(pause)
     // Aborting after a crash means that votes needn't be saved as they come in.
     (:voting, :votes_due(_) | :limit_reached | :restart) => @decide(:aborted)
     (:waiting(timestamp), :commit_wait_over | :restart) => @commit_or_wait(timestamp, now)
@@ -183,6 +190,14 @@ fn Round.ask_for_votes(self, pause: Micros) -> List<Action> {
   }
 
   actions + [:set_timer(pause, :votes_due(@change.id, pause))]
+}
+
+// The pauses shorten as a limit nears, so that a shard that's back by then is still asked in time.
+fn Round.ask_again(edit self, last_pause: Micros) -> List<Action> {
+  @elapsed += last_pause
+  usual = next_pause(last_pause)
+  limit = @change.limit else return @ask_for_votes(usual)
+  @ask_for_votes(max(first_pause, min(usual, (limit - @elapsed) / 2)))
 }
 
 fn Round.count_vote(edit self, from: NodeId, proposal: Micros, now: Reading) -> List<Action> {

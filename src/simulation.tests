@@ -62,15 +62,33 @@ test "a request is repeated at doubling pauses of up to a minute" {
     == [50, 100, 200, 400, 800, 1600, 3200, 6400, 12_800, 25_600, 51_200, 60_000, 60_000]
 }
 
-test "a vote is asked for at the usual pauses until the limit, and not at it" {
-  (limit, count) = each(("50ms", 1), ("50001us", 2), ("3150ms", 6), ("3151ms", 7), ("4m", 14))
-  tries = played("at 0s crash b for 5m\nat 0s change x via a within {limit}: local rate 1")
+// When a change that begins at zero asks for a vote that never comes.
+fn requests_within(limit: Micros) -> List<Micros> {
+  played("at 0s crash b for 2h\nat 0s change x via a within {limit}us: local rate 1")
     .filter(entry => entry.what is :missed(_, :prepare(_, _)))
-    .map(entry => entry.time / 1000 - 1)
-  expect tries
-    == [
-      0, 50, 150, 350, 750, 1550, 3150, 6350, 12_750, 25_550, 51_150, 102_350, 162_350, 222_350,
-    ][..count]
+    .map(entry => entry.time - 1000)
+}
+
+test requests_within {
+  50_000  => [0]
+  50_001  => [0, 50_000]
+  250_003 => [0, 50_000, 150_000, 200_001, 250_001]
+  350_000 => [0, 50_000, 150_000, 250_000, 300_000]
+}
+
+test "a vote is asked for at the usual pauses, or after half the time left, and not at the limit" (
+  drawn: u32,
+) {
+  limit = each(3_150_000, 3_151_000, 240_000_000, Int(drawn) + 1)
+  var expected = List<Micros>(), time = 0, usual = 50_000
+  while time < limit {
+    expected.push(time)
+    half = (limit - time) / 2
+    time += if half < 50_000 { 50_000 } else { min(usual, half) }
+    usual = min(2 * usual, 60_000_000)
+  }
+
+  expect requests_within(limit) == expected
 }
 
 test "a change that waited its whole limit sends its shards only the abort" {
