@@ -22,8 +22,11 @@ fn reported(lines: Str, first_lines: Str = opening) -> Report {
   Report(scenario, Record.of_run(scenario, 1))
 }
 
-fn ok_with(tables: Str) -> Report {
-  Report { text: "Times are in milliseconds.\n\n{tables}\n\n{all_ok}\n", rules_held: true }
+fn ok_with(tables: Str, warnings: Str = "") -> Report {
+  Report {
+    text: "Times are in milliseconds.\n\n{tables}\n\n{warnings}{all_ok}\n",
+    rules_held: true,
+  }
 }
 
 test "a scheduled change finishes at once, and starts on all of its shards at its time" {
@@ -256,7 +259,7 @@ test "scheduled changes that waited too long for their coordinator never start" 
     """)
 }
 
-// The rest are about time limits.
+// The next are about time limits.
 fn reported_abroad(lines: Str) -> Report {
   reported(lines, """
     shard plans holds plans basic
@@ -504,4 +507,33 @@ test "the last pauses before a limit are 50ms, and a change without one keeps th
 
     call  timestamp  asked  wait  held by  plan  price  seconds  cents
     """)
+}
+
+// The rest are about the warnings below the tables.
+test "calls with no amount are counted, once each, and zero cents is an amount" {
+  report = reported_abc("""
+    shard d holds prices new
+    at 1s crash d for 5s
+    at 2s change mk via a: new rate 20
+    at 3s call ann via a: plan basic seconds 0
+    at 3s call bob via a: plan basic seconds 60 started 0s
+    at 10s change move via a: basic price new
+    at 11s call cy via a: plan basic seconds 60
+    at 12s reprice cy via a
+    """)
+
+  tables = """
+    change      begun  timestamp   wait   finished  proposals
+    launch      0.000      5.001  7.007      9.007  a 4.000, b 5.001, c 5.001
+    mk       2000.000    aborted      -   5150.000  -
+    move    10000.000  10004.000  8.006  10008.006  a 10004.000
+
+    call  timestamp      asked   wait  held by  plan          price         seconds  cents
+    ann    3000.000   3000.000  2.000  -        basic@launch  local@launch        0      0
+    bob       0.000   3000.000  0.000  -        no basic      -                  60      -
+    cy    11000.000  11000.000  2.000  -        basic@move    no new             60      -
+    cy    11000.000  12000.000  2.000  -        basic@move    no new             60      -
+    """
+
+  expect report == ok_with(tables, "Calls with no amount: 2.\n")
 }
