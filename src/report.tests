@@ -537,3 +537,25 @@ test "calls with no amount are counted, once each, and zero cents is an amount" 
 
   expect report == ok_with(tables, "Calls with no amount: 2.\n")
 }
+
+type Second = Int where 0 <= it <= 5
+data Billed { started: Second, seconds: Second, is_repriced: Bool }
+
+// There's no plan at 0s, and from just after 2s to just after 4s it names a price that isn't set.
+test "the count is of just the calls whose rows show no amount, and is left out if there's none" (
+  calls: List<Billed>,
+) {
+  var lines = "at 2s change lose via p: basic price spare\nat 4s change mend via c: spare rate 0\n"
+  for i, call in calls {
+    lines += "at {call.started}s call k{i} via p: plan basic seconds {10 * call.seconds}\n"
+    if call.is_repriced { lines += "at 9s reprice k{i} via c\n" }
+  }
+
+  report = reported(lines)
+  rows = report.text.lines().filter(line => line.starts_with("k") and line.ends_with(" -"))
+  unbilled = Set.of(rows.map(row => "{row.cut(' ').0}")).size
+  expect unbilled == calls.count(call => call.started is 0 | 3 | 4)
+
+  warning = if unbilled == 0 { "" } else { "Calls with no amount: {unbilled}.\n" }
+  expect report.rules_held and report.text.ends_with("\n\n{warning}{all_ok}\n")
+}
