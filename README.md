@@ -27,6 +27,8 @@ The first run prints these tables, and then checks the rules against the true ti
 
 Times are in milliseconds. A change's wait runs from getting its timestamp to being announced, and a call's from being asked for to being priced. `run` exits with 1 if a rule was broken, and with 2 for bad input. Its `--seed` decides which packets are late, lost or repeated.
 
+If any call has no amount, a line below the tables says how many, as in `Calls with no amount: 2.` A repriced call counts once, and zero cents is an amount. It doesn't alter the exit code.
+
 ## How it works
 1. A change's coordinator asks each shard that it writes to for a vote. The shard proposes its clock's latest time, or a later one if it has already answered a read or committed there.
 2. The timestamp is the highest proposal, or the coordinator's latest time when the change began, if that's higher.
@@ -129,7 +131,7 @@ Three things about limits are only tested: that the timer fires on time and befo
 
 ## What's only tested or checked
 - Tested on random runs, with and without schedules: that every change and call finishes once, and that each participant hears the outcome. The runs are compared with the audit and with a plain model, and every write is read back.
-- Also tested on random cases: that a held read is answered as soon as the last change in its way is decided, that the trace accounts for every message and commit wait, and that a time is read exactly or refused.
+- Also tested on random cases: that a held read is answered as soon as the last change in its way is decided, that the trace accounts for every message and commit wait, that the report counts the calls with no amount, and that a time is read exactly or refused.
 - Tested on random runs around settings: that a change is announced just when a node that looked at every setting would, that a read is held by the clock no longer than by such a node, and that with good clocks and no jumps a change is announced within a microsecond of its clock allowing it, whatever the drift.
 - Tested on random runs with limits: that a change is aborted just when a plain model says, that the audit and the bills still agree, that a shard which is back in good time gets to vote, and that a limit which is too far off to abort a change or hurry a request alters no step of the run.
 - Tested on examples: the parser, what's printed, the speed of large runs, that `from` raises no proposal and lengthens no commit wait, that an idle setting isn't in the trace, and that the simulator's losses, repeats, delays and outages really happen.

@@ -19,6 +19,7 @@ pub fn Report.new(scenario: Scenario, record: Record) -> Report {
   }
 
   text += call_table(scenario, record) + "\n"
+  text += no_amount_line(scenario, record)
   text += clock_lines(scenario, record)
 
   var rules_held = true
@@ -120,6 +121,15 @@ fn hold_name(scenario: Scenario, hold: Hold) -> Text {
 // A version goes by the name of the change that wrote it.
 fn version_name(scenario: Scenario, item: Str, version: Version?) -> Text {
   if version is some(found) { "{item}@{scenario.change_name(found.change)}" } else { "no {item}" }
+}
+
+fn no_amount_line(scenario: Scenario, record: Record) -> Text {
+  var names = Set<Text>()  // So a repriced call counts once.
+  for id, pricing in scenario.pricings {
+    if record.pricings[id].bill?.cents() is none { names.add(pricing.name) }
+  }
+
+  if names.is_empty() { "" } else { "Calls with no amount: {names.size}.\n" }
 }
 
 fn clock_lines(scenario: Scenario, record: Record) -> Text {
