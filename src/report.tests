@@ -559,3 +559,32 @@ test "the count is of just the calls whose rows show no amount, and is left out 
   warning = if unbilled == 0 { "" } else { "Calls with no amount: {unbilled}.\n" }
   expect report.rules_held and report.text.ends_with("\n\n{warning}{all_ok}\n")
 }
+
+test "what commits after its limit gets a line, in line order, and what's just at it doesn't" {
+  report = reported_abc("""
+    clock c doubt 2s
+    at 21s change promo via a from 60s within 10008us: local rate 5
+    at 22s withdraw promo as undo via a within 11007us
+    at 12s change x via a within 200ms: local rate 12; roam rate 60
+    at 30s call ann via a: plan basic seconds 60 started 0s
+    """)
+
+  tables = """
+    change      begun  timestamp      wait   finished  proposals
+    launch      0.000   2001.001  2004.006   2006.006  a 4.000, b 5.001, c 2001.001
+    promo   21000.000  21005.501     8.008  21010.008  b 21005.501
+    undo    22000.000  22006.001     9.008  22011.008  b 22006.001
+    x       12000.000  14002.001  2006.007  14008.007  b 12006.001, c 14002.001
+
+    scheduled       from     starts  late by  withdrawn by  too late
+    promo      60000.000  withdrawn        -  undo          -
+
+    call  timestamp      asked   wait  held by  plan      price  seconds  cents
+    ann       0.000  30000.000  0.000  -        no basic  -           60      -
+    """
+
+  expect report == ok_with(
+    tables,
+    "undo finished 0.001 after its limit.\nx finished 1808.007 after its limit.\nCalls with no amount: 1.\n",
+  )
+}
