@@ -5,6 +5,7 @@ import ./change { Change, Limit }
 import ./fate { fates }
 import ./parser
 import ./record { Record }
+import ./report { Report }
 import ./scenario { Percent, Pricing, Scenario }
 import ./simulation
 import ./tariff { Definition, Item }
@@ -324,6 +325,33 @@ test "a limit that's too far off to abort a change or hurry a request alters no 
   }
 
   expect entries_of(scene, seed) == unlimited
+}
+
+test "the report names just the commits that are announced after their limits, and says how long" (
+  seed: Int,
+  shards: FewShards,
+  bad_clocks: Bool,
+) {
+  scene = invented_with_limits(seed, shards, bad_clocks)
+  var deadlines = Map<Int, Int>(), late = List<(Int, Text)>()
+  for entry in entries_of(scene, seed) {
+    match entry.what {
+      :begun(id) if scene.changes[id.number].change.limit is some(limit) =>
+        deadlines[id.number] = entry.time + limit
+      :told(:finished(id, :committed(_)))
+          if deadlines.get(id.number) is some(deadline) and deadline < entry.time => {
+        by = timing.in_ms(entry.time - deadline)
+        late.push((id.number, "{scene.change_name(id)} finished {by} after its limit."))
+      }
+      else => {}
+    }
+  }
+
+  run = Record.of_run(scene, seed)
+  printed = Report(scene, run)
+  expect printed.text.lines().filter(line => line.contains("limit")).join("\n")
+    == late.sorted().map(((_, line)) => line).join("\n")
+  expect printed.rules_held == broken_rules(scene, run).is_empty()
 }
 
 test "runs with limits reach aborts at them, votes just at them, and commits on both sides" {
