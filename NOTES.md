@@ -1,7 +1,7 @@
 # Notes
 
 ## Open questions about the spec
-- **What should happen when the votes are in, but the commit wait runs past `within`?** The ticket says that the change finishes by its limit. Committing it then would break rules 3 and 8, and aborting it would break rule 7. So here the rules win, and it commits late, just as it would with no limit. The coordinator could instead abort before it picks a timestamp, if the wait looks too long. But that's a guess, since a setting or a jump can shorten or lengthen a wait: it would lose some changes and withdrawals that would have been in time, and still let others run over.
+None.
 
 ## Rules that must always hold
 1. While clocks stay within their bounds, a change begun after another finished gets a larger timestamp.
@@ -30,7 +30,7 @@
 - A node looks at a setting after the scenario's lines of that microsecond, even if it's isolated. One that's down looks when it restarts. A node isn't told of a jump, however small.
 - A change is aborted if a vote is still missing at its limit, which is 3.15 s unless it has `within`. If its coordinator crashes before the votes are in, it's aborted at the restart, whatever the limit. Nothing tries it again. An abort breaks no rule, so it doesn't change the exit code.
 - `within` is above zero, and is elapsed time from `begun`, whatever the clocks say. A vote that arrives in the limit's microsecond is too late, though `proposals` lists it. A withdrawal doesn't inherit its change's limit.
-- A change whose votes are in before its limit commits after the usual wait, even if that ends after the limit. Finishing late doesn't change the exit code.
+- A change whose votes are in before its limit commits after the usual wait, even if that ends after the limit. How late it is counts from `begun` plus `within`, leaving out any wait for its coordinator before that. An abort gets no such line, even at a restart after the limit.
 - Shards have no replicas, so a read that waits for a change waits as long as its coordinator is down. Every crash ends in a restart.
 - A crash loses a node's timers, the reads that it was holding and the packets that reach it while it's down. A change or a call that's handed to it meanwhile begins when it's back.
 - A change or a withdrawal that has waited by then for its whole limit or longer, counted from its line's time, begins and is aborted at the restart. It asks for no votes, and its shards hear of the abort as usual. Only the wait to begin counts: one that had its timestamp before the crash still commits.

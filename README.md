@@ -27,7 +27,12 @@ The first run prints these tables, and then checks the rules against the true ti
 
 Times are in milliseconds. A change's wait runs from getting its timestamp to being announced, and a call's from being asked for to being priced. `run` exits with 1 if a rule was broken, and with 2 for bad input. Its `--seed` decides which packets are late, lost or repeated.
 
-If any call has no amount, a line below the tables says how many, as in `Calls with no amount: 2.` A repriced call counts once, and zero cents is an amount. It doesn't alter the exit code.
+Two kinds of warning may come between the tables and the lines on clocks. Neither alters the exit code.
+
+    x finished 1808.007 after its limit.
+    Calls with no amount: 2.
+
+Each change or withdrawal with `within` that commits after its limit gets the first, in line order. The second is printed if any call has no amount. A repriced call counts once, and zero cents is an amount.
 
 ## How it works
 1. A change's coordinator asks each shard that it writes to for a vote. The shard proposes its clock's latest time, or a later one if it has already answered a read or committed there.
@@ -87,7 +92,7 @@ A missing vote is asked for again after 50 ms, and then at doubling pauses of up
 
 A change or a withdrawal that's handed to a crashed coordinator waits for it. If it has waited for its whole limit or longer, counted from its line's time, it's aborted at the restart. Otherwise it begins then, with its whole limit. So **a change that waited less than its limit can still overtake a later one,** and override it.
 
-**A limit doesn't end a commit wait.** A change whose votes are in before its limit commits after the usual wait, even if it then finishes after the limit. The wait grows with the clocks' doubt, and a bad clock can draw it out further. NOTES.md says why it's kept.
+**A limit doesn't end a commit wait.** A change whose votes are in before its limit commits after the usual wait, even if it then finishes after the limit. The wait grows with the clocks' doubt, and a bad clock can draw it out further. The report says how late it was. Finishing exactly at the limit isn't late.
 
 ## What's proved
 These hold for any number of nodes, however messages are lost, repeated or reordered, and whenever nodes restart (src/guarantees.stet and src/cluster.stet).
@@ -133,7 +138,7 @@ Three things about limits are only tested: that the timer fires on time and befo
 - Tested on random runs, with and without schedules: that every change and call finishes once, and that each participant hears the outcome. The runs are compared with the audit and with a plain model, and every write is read back.
 - Also tested on random cases: that a held read is answered as soon as the last change in its way is decided, that the trace accounts for every message and commit wait, that the report counts the calls with no amount, and that a time is read exactly or refused.
 - Tested on random runs around settings: that a change is announced just when a node that looked at every setting would, that a read is held by the clock no longer than by such a node, and that with good clocks and no jumps a change is announced within a microsecond of its clock allowing it, whatever the drift.
-- Tested on random runs with limits: that a change is aborted just when a plain model says, that the audit and the bills still agree, that a shard which is back in good time gets to vote, and that a limit which is too far off to abort a change or hurry a request alters no step of the run.
+- Tested on random runs with limits: that a change is aborted just when a plain model says, that the audit and the bills still agree, that the report names just the commits that are late, that a shard which is back in good time gets to vote, and that a limit which is too far off to abort a change or hurry a request alters no step of the run.
 - Tested on examples: the parser, what's printed, the speed of large runs, that `from` raises no proposal and lengthens no commit wait, that an idle setting isn't in the trace, and that the simulator's losses, repeats, delays and outages really happen.
 - The audit is tested on forged runs at the edge of each rule, and its check of the order against one that compares every pair. It sees a shard's versions only through the calls that a scenario prices.
 - Checked on every step, with a panic if false: a change begins only once and on its own coordinator, a message comes from the node that may send it, and a shard is only told to commit what it voted for, at or above its proposal.

@@ -19,6 +19,7 @@ pub fn Report.new(scenario: Scenario, record: Record) -> Report {
   }
 
   text += call_table(scenario, record) + "\n"
+  text += late_lines(scenario, record)
   text += no_amount_line(scenario, record)
   text += clock_lines(scenario, record)
 
@@ -121,6 +122,20 @@ fn hold_name(scenario: Scenario, hold: Hold) -> Text {
 // A version goes by the name of the change that wrote it.
 fn version_name(scenario: Scenario, item: Str, version: Version?) -> Text {
   if version is some(found) { "{item}@{scenario.change_name(found.change)}" } else { "no {item}" }
+}
+
+fn late_lines(scenario: Scenario, record: Record) -> Text {
+  var text = ""
+  for number, change in record.changes {
+    named = scenario.changes[number]
+    limit = named.change.limit else continue
+    late_by = change.finished_at - change.begun_at - limit
+    if change.timestamp() is not none and late_by > 0 {
+      text += "{named.name} finished {in_ms(late_by)} after its limit.\n"
+    }
+  }
+
+  text
 }
 
 fn no_amount_line(scenario: Scenario, record: Record) -> Text {
