@@ -259,6 +259,53 @@ test "scheduled changes that waited too long for their coordinator never start" 
     """)
 }
 
+test "a call on another node's bad clock doesn't lengthen a commit wait" {
+  report = reported_abc("""
+    shard d holds prices spare
+    clock d drift 100000
+    clock b doubt 2s drift 100000
+    at 10s call bob via d: plan basic seconds 60
+    at 21s change x via b: local rate 12
+    at 24s call ann via a: plan basic seconds 60
+    """)
+
+  expect report == ok_with("""
+    change      begun  timestamp      wait   finished  proposals
+    launch      0.000   2001.101  2004.106   2006.106  a 4.000, b 2001.101, c 5.001
+    x       21000.000  23100.500  3638.929  24638.929  b 23100.500
+
+    call  timestamp      asked     wait  held by  plan          price         seconds  cents
+    bob   10000.000  10000.000    4.000  -        basic@launch  local@launch       60     10
+    ann   24000.000  24000.000  639.929  x        basic@launch  local@x            60     12
+    """)
+}
+
+test "nor does a jump that its own clock has got over, or another's during the wait" {
+  report = reported_abc("""
+    clock b doubt 2s drift 100000
+    at 12s jump b by 1h
+    at 13s call bob via a: plan basic seconds 60
+    at 21s change x via b: local rate 12
+    at 22s jump c by 1h
+    at 23s call cy via c: plan basic seconds 60
+    at 24s call ann via a: plan basic seconds 60
+    """)
+
+  expect report.rules_held and report.text.contains("""
+    change      begun  timestamp      wait   finished  proposals
+    launch      0.000   2001.101  2004.106   2006.106  a 4.000, b 2001.101, c 5.001
+    x       21000.000  23100.500  3638.929  24638.929  b 23100.500
+
+    call  timestamp      asked     wait  held by  plan          price         seconds  cents
+    bob   13000.000  13000.000    2.000  -        basic@launch  local@launch       60     10
+    cy    23000.000  23000.000    4.000  -        basic@launch  local@launch       60     10
+    ann   24000.000  24000.000  639.929  x        basic@launch  local@x            60     12
+
+    The clock on b was out of its bounds at 12000.000.
+    The clock on c was out of its bounds at 22000.000.
+    """)
+}
+
 // The next are about time limits.
 fn reported_abroad(lines: Str) -> Report {
   reported(lines, """
