@@ -1,6 +1,7 @@
 // A run's rules would also hold if its faults never happened, so these tests see that they do.
 import ./drift { Drift, allowed_drift, sync_period }
 import ./parser
+import ./scenario { ShardSetup }
 
 const shards = "shard a holds plans basic\nshard b holds prices local\n"
 
@@ -242,4 +243,72 @@ test "with good clocks, no change is still hidden 2us after its clock said that 
       before -= before % sync_period + 1
     }
   })
+}
+
+// Clocks jump, and drift by any amount. Only some have the doubt to stay in bounds between jumps.
+fn with_any_clocks(seed: Int, clocks: [(Drift, Bool); 2]) -> Scenario {
+  var scene = around_settings(seed)
+  for node, (drift, is_good) in clocks {
+    edit clock = scene.shards[node].clock
+    clock.drift = drift
+    if is_good {
+      clock.doubt += clock.offset.abs() + drift.abs() * sync_period / 1_000_000 + 1
+    }
+  }
+
+  scene
+}
+
+// Whether the node stayed up between these times, and its clock stayed in bounds and didn't jump.
+fn is_steady(scene: Scenario, node: NodeId, start: Micros, end: Micros) -> Bool {
+  for (at, event) in scene.events {
+    if start <= at <= end and event is :jump(hit, _) | :crash(hit, _) and hit == node {
+      return false
+    }
+  }
+
+  // A clock is furthest off at one end of a stretch between settings, give or take its rounding.
+  var times: List<Micros> = [start, end]
+  for period in start / sync_period..end / sync_period {
+    times += [(period + 1) * sync_period - 1, (period + 1) * sync_period]
+  }
+
+  times.all(time => {
+    reading = reading_at(scene, node, time)
+    reading.earliest < time <= reading.latest
+  })
+}
+
+test "a steady coordinator announces within 1us of its clock allowing it, whatever came before" (
+  seed: Int,
+  clocks: [(Drift, Bool); 2],
+) {
+  scene = with_any_clocks(seed, clocks)
+  var stamped_at = Map<ChangeId, Micros>()
+  run(scene, seed, entry => {
+    if entry.what is :told(:stamped(id, _)) { stamped_at[id] = entry.time }
+    :told(:finished(id, :committed(timestamp))) = entry.what else return
+    expect timestamp < entry.reading.earliest
+    if not is_steady(scene, entry.node, stamped_at[id], entry.time) { return }
+
+    var before = entry.time - 2
+    while before >= stamped_at[id] {
+      expect reading_at(scene, entry.node, before).earliest <= timestamp
+      before -= before % sync_period + 1
+    }
+  })
+}
+
+test "a bystander that reads its bad clock alters no step on any other node" (
+  seed: Int,
+  clocks: [(Drift, Bool); 2],
+  at: u8,
+) {
+  var scene = with_any_clocks(seed, clocks), alone = List<Entry>(), watched = List<Entry>()
+  run(scene, seed, entry => alone.push(entry))
+
+  scene.shards.push(ShardSetup { name: "c", clock: DriftingClock { offset: sync_period } })
+  scene.events.push((Int(at) * 250_000, :crash(2, 0)))  // It reads its clock as it restarts.
+  run(scene, seed, entry => if entry.node != 2 { watched.push(entry) })
+  expect watched == alone
 }
