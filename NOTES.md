@@ -10,7 +10,7 @@ None.
 4. A read at a given timestamp always returns the same tariff, whatever crashes and whatever the clocks say. It gets its item's version with the latest start at or before that timestamp, whatever is scheduled or withdrawn afterwards. So it waits for any undecided change that could start by then, or could withdraw one that does.
 5. A call is priced by the tariff in force at its start, so pricing it again gives the same whole-cent amount.
 6. A change starts with all of its writes on all of its shards, at one time, or never.
-7. While clocks stay within their bounds and don't jump, a coordinator that has chosen a timestamp and stays up announces the change within a microsecond of its clock next saying that the timestamp has passed.
+7. If a coordinator stays up through a commit wait, and its own clock stays within its bounds and doesn't jump, it announces the change within a microsecond of that clock next saying that the timestamp has passed.
 8. No change is announced before its coordinator's clock says so, or announced twice, however often the clock is set.
 9. Whatever the clocks say, no call is billed by a change before that change starts, or by one that's withdrawn in time.
 10. A change that's aborted, at its limit or otherwise, is aborted on all of its shards, and bills no call.
@@ -26,7 +26,7 @@ None.
 - An undecided change holds reads until it's decided, even if it can no longer matter, as when it's already withdrawn.
 - The table of scheduled changes lists a change's committed withdrawals even if the change aborted. Starting late breaks no rule.
 - When a node's clock is set, each wait on that clock goes by the new reading. A change whose timestamp has surely passed is announced in that microsecond. A read held by `(clock)` whose timestamp may have come is served, though an undecided change can still hold it. Any other waits for what the clock now says is left, which may be longer than before.
-- While clocks stay within their bounds, a commit wait keeps up with one that drifts by more than 500 parts per million. Otherwise a wait lasts for the time that its clock said was left, or until a setting.
+- Once a change has its timestamp, its wait goes only by what its coordinator's clock says from then on. It keeps up with a clock that drifts by more than 500 parts per million, if that clock is within its bounds when it says that the timestamp has passed. Otherwise a wait lasts for the time that its clock said was left, or until a setting.
 - A node looks at a setting after the scenario's lines of that microsecond, even if it's isolated. One that's down looks when it restarts. A node isn't told of a jump, however small.
 - A change is aborted if a vote is still missing at its limit, which is 3.15 s unless it has `within`. If its coordinator crashes before the votes are in, it's aborted at the restart, whatever the limit. Nothing tries it again. An abort breaks no rule, so it doesn't change the exit code.
 - `within` is above zero, and is elapsed time from `begun`, whatever the clocks say. A vote that arrives in the limit's microsecond is too late, though `proposals` lists it. A withdrawal doesn't inherit its change's limit.

@@ -24,8 +24,9 @@ pub type Cluster {
   pub readonly nodes: List<Node>,
   pub readonly in_flight: Map<PacketId, Packet> = Map(),
   next_packet: PacketId = 0,
-  pub readonly now: Micros = 0,           // The true time, which no node can see.
-  pub readonly clocks_held: Bool = true,  // Every reading so far contained the true time.
+  pub readonly now: Micros = 0,  // The true time, which no node can see.
+  // Every reading so far contained the true time. It's for the claims, and no wait may go by it.
+  clocks_held: Bool = true,
   pub readonly begun_at: ProofOnly<SpecMap<ChangeId, Micros>> =
     proof_only(SpecMap<ChangeId, Micros>()),
   // The call that each node was last asked to price under each number.

@@ -92,9 +92,6 @@ fn Simulation.perform(edit self, task: Task, scenario: Scenario) {
     :play(event) => @play(event, scenario)
     :arrive(id, is_repeat) => @arrive(id, is_repeat)
     :fire(node, crashes, _) | :restart(node, crashes) if crashes < @machines[node].crashes => {}
-    // Firing a spent limit would read the clock, and one that's then out of its bounds alters
-    // waits.
-    :fire(node, _, :limit_reached(id)) if @cluster.nodes[node].rounds[id].stage is not :voting => {}
     :fire(node, _, timer) => @prompt(node, :timer(timer))
     :restart(node, _) => @restart(node)
     :set_clock(node) => @set_clock(node)
@@ -201,8 +198,7 @@ fn Simulation.start_timer(edit self, node: NodeId, delay: Micros, timer: Timer) 
 // An alarm goes on the agenda only once no setting can move it.
 fn Simulation.arm(edit self, node: NodeId, alarm: Alarm) {
   (clock, now) = (@machines[node].clock, @cluster.now)
-  sooner = if @cluster.clocks_held { alarm.overtaken_at(clock, now) } else { none }
-  time = sooner else alarm.due
+  time = alarm.overtaken_at(clock, now) else alarm.due
   if time <= next_setting(now) {
     task = Task.fire(node, @machines[node].crashes, alarm.timer)
     @agenda.push(Scheduled { time, order: alarm.order, task }, is_sooner)
