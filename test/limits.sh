@@ -109,8 +109,8 @@ test "$(grep -c 'local@c1...[02468] ' out)" = 100000
 timeout 60 "$PROGRAM" run longest_limit > out
 grep -q '^rise  *31536000000.000  *aborted  *-  *63072000000.000 ' out
 
-# Each of 40,000 changes has its own limit, and holds calls while one of its shards is down. The
-# votes take 6352ms, so only the limits above that are long enough.
+# Each of 40,000 changes has its own limit, and holds calls while one of its shards is down. It's
+# back after 4s, and only the limits above 4026ms leave time to ask it again and get its vote.
 {
   shards
   echo 'shard c holds prices roam'
@@ -119,5 +119,21 @@ grep -q '^rise  *31536000000.000  *aborted  *-  *63072000000.000 ' out
   seq 40000 | sed 's/.*/at 3s call k& via a: plan basic seconds 1/'
 } > limited
 timeout 60 "$PROGRAM" run limited > out
-test "$(grep -c ' aborted ' out)" = 6352
+test "$(grep -c ' aborted ' out)" = 4026
 test "$(grep -c ' local@launch ' out)" = 40000
+
+# 40,000 changes wait 20s for their coordinator, so only the limits above that are long enough.
+# Those then wait 80s for a doubtful clock, and so are late. Each call is from before the launch.
+{
+  shards
+  echo 'shard c holds prices roam'
+  echo 'clock c doubt 80s'
+  echo 'at 1s crash a for 21s'
+  seq 40000 | sed 's/.*/at 2s change c& via a within &ms: roam rate &/'
+  seq 40000 | sed 's/.*/at 3s call k& via b: plan basic seconds 1 started 0s/'
+  seq 40000 | sed 's/.*/at 4s reprice k& via b/'
+} > stale
+timeout 60 "$PROGRAM" run stale > out
+test "$(grep -c ' 22000.000  *aborted  *-  *22000.000  -$' out)" = 20000
+test "$(grep -c ' after its limit\.$' out)" = 20000
+grep -q '^Calls with no amount: 40000\.$' out
