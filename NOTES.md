@@ -29,11 +29,11 @@ None.
 - Once a change has its timestamp, its wait goes only by what its coordinator's clock says from then on. It keeps up with a clock that drifts by more than 500 parts per million, if that clock is within its bounds when it says that the timestamp has passed. Otherwise a wait lasts for the time that its clock said was left, or until a setting.
 - A node looks at a setting after the scenario's lines of that microsecond, even if it's isolated. One that's down looks when it restarts. A node isn't told of a jump, however small.
 - A change is aborted if a vote is still missing at its limit, which is 3.15 s unless it has `within`. If its coordinator crashes before the votes are in, it's aborted at the restart, whatever the limit. Nothing tries it again. An abort breaks no rule, so it doesn't change the exit code.
-- `within` is above zero, and is elapsed time from `begun`, whatever the clocks say. A vote that arrives in the limit's microsecond is too late, though `proposals` lists it. A withdrawal doesn't inherit its change's limit.
-- A change whose votes are in before its limit commits after the usual wait, even if that ends after the limit. How late it is counts from `begun` plus `within`, leaving out any wait for its coordinator before that. An abort gets no such line, even at a restart after the limit.
+- `within` is above zero. For the votes it's elapsed time from `begun`, whatever the clocks say. A vote that arrives in the limit's microsecond is too late, though `proposals` lists it. A withdrawal doesn't inherit its change's limit.
+- A change whose votes are in before its limit commits after the usual wait, even if that ends after the limit. How late it is counts from `begun` plus `within`, leaving out any wait for its coordinator before that. The report never calls an abort late, even at a restart after the limit.
 - Shards have no replicas, so a read that waits for a change waits as long as its coordinator is down. Every crash ends in a restart.
 - A crash loses a node's timers, the reads that it was holding and the packets that reach it while it's down. A change or a call that's handed to it meanwhile begins when it's back.
-- A change or a withdrawal that has waited by then for its whole limit or longer, counted from its line's time, begins and is aborted at the restart. It asks for no votes, and its shards hear of the abort as usual. Only the wait to begin counts: one that had its timestamp before the crash still commits.
+- A change or a withdrawal that has waited for its crashed coordinator for its whole limit or longer, counted from its line's time, begins and is aborted at the restart. It asks for no votes, and its shards hear of the abort as usual. Only the wait to begin counts: one that had its timestamp before the crash still commits.
 - A request is repeated after 50 ms, and then at doubling pauses of up to a minute. With `within`, a pause between requests for votes is at most half the time left until the limit, rounded down to a microsecond, but never under 50 ms.
 - A node's messages to itself take no time, but come after the scenario's other events of that microsecond.
 - A call's timestamp is its `started` time, which is its line's time by default. It can't be priced before that.

@@ -138,7 +138,7 @@ Three things about limits are only tested: that the timer fires on time and befo
 - Tested on random runs, with and without schedules: that every change and call finishes once, and that each participant hears the outcome. The runs are compared with the audit and with a plain model, and every write is read back.
 - Also tested on random cases: that a held read is answered as soon as the last change in its way is decided, that the trace accounts for every message and commit wait, that the report counts the calls with no amount, and that a time is read exactly or refused.
 - Tested on random runs around settings: that a change is announced just when a node that looked at every setting would, that a read is held by the clock no longer than by such a node, and that a bystander's bad clock alters no other node's steps. If a coordinator stays up through a commit wait, and its own clock stays within its bounds and doesn't jump, the same runs test that it announces within a microsecond of that clock allowing it, whatever the drift and the other clocks.
-- Tested on random runs with limits: that a change is aborted just when a plain model says, that the audit and the bills still agree, that the report names just the commits that are late, that a shard which is back in good time gets to vote, and that a limit which is too far off to abort a change or hurry a request alters no step of the run.
+- Tested on random runs with limits: that a change is aborted just when a plain model says, that one which waited its whole limit for its coordinator never commits, that the audit and the bills still agree, that the report names just the commits that are late, that a shard which is back in good time gets to vote, and that a limit which is too far off to abort a change or hurry a request alters no step of the run.
 - Tested on examples: the parser, what's printed, the speed of large runs, that `from` raises no proposal and lengthens no commit wait, that an idle setting isn't in the trace, and that the simulator's losses, repeats, delays and outages really happen.
 - The audit is tested on forged runs at the edge of each rule, and its check of the order against one that compares every pair. It sees a shard's versions only through the calls that a scenario prices.
 - Checked on every step, with a panic if false: a change begins only once and on its own coordinator, a message comes from the node that may send it, and a shard is only told to commit what it voted for, at or above its proposal.
