@@ -88,7 +88,7 @@ The rise gives up early and lets go of the calls that it held, while the withdra
     rise    2000.000    aborted       -  2200.000  home 2006.001
     undo    2000.000   8359.176  15.361  8367.361  abroad 8359.176
 
-A missing vote is asked for again after 50 ms, and then at doubling pauses of up to a minute. With `within`, a pause is at most half the time left until the limit, but never under 50 ms. So **a long limit still has long pauses:** a shard that's back may not be asked for up to a minute, and that can make a withdrawal too late.
+A missing vote is asked for again after 50 ms, and then at doubling pauses of up to a minute. With `within`, a pause is at most half the time left until the limit, rounded down to a microsecond, but never under 50 ms. So **a long limit still has long pauses:** a shard that's back may not be asked for up to a minute, and that can make a withdrawal too late.
 
 A change or a withdrawal that's handed to a crashed coordinator waits for it. If it has waited for its whole limit or longer, counted from its line's time, it's aborted at the restart. Otherwise it begins then, with its whole limit. So **a change that waited less than its limit can still overtake a later one,** and override it.
 
