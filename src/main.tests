@@ -176,3 +176,298 @@ test "a trace shows the limit that aborts a change" with scenarios {
       """)
   })
 }
+
+test "half a cent goes up, in a file with comments and CRLF line ends" with scenarios {
+  input = """
+    # Half a cent goes up.
+    shard a holds plans basic bulk
+    shard b holds prices local
+
+    at 0s change launch via a: basic price local; bulk price local free 30 step 60; local rate 2.5
+    at 1s call ann via a: plan basic seconds 11  # Just under half a cent.
+    at 1s call bob via a: plan basic seconds 12
+    at 1s call cy via a: plan bulk seconds 30
+    at 1s call di via a: plan bulk seconds 31
+    at 1s call ed via a: plan bulk seconds 91
+
+    """
+
+  stdout = """
+    Times are in milliseconds.
+
+    change  begun  timestamp   wait  finished  proposals
+    launch  0.000      5.001  7.007     9.007  a 4.000, b 5.001
+
+    call  timestamp     asked   wait  held by  plan          price         seconds  cents
+    ann    1000.000  1000.000  2.000  -        basic@launch  local@launch       11      0
+    bob    1000.000  1000.000  2.000  -        basic@launch  local@launch       12      1
+    cy     1000.000  1000.000  2.000  -        bulk@launch   local@launch       30      0
+    di     1000.000  1000.000  2.000  -        bulk@launch   local@launch       31      3
+    ed     1000.000  1000.000  2.000  -        bulk@launch   local@launch       91      5
+
+    No clock was seen out of its bounds.
+    ok      a change begun after another finished has a larger timestamp
+    ok      no timestamp is below a participant's proposal
+    ok      no change was seen until its timestamp had passed
+    ok      each change ended the same way on all of its shards
+    ok      each read agrees with the final history
+    ok      each repriced call cost the same
+
+    """
+
+  scenarios.run(main, autostart: false, files: [("day.txt", input.replace("\n", "\r\n"))], () => {
+    expect run_command("run day.txt") == CommandResult { stdout }
+  })
+}
+
+test "a clock that jumps ahead is named, with each rule that it broke" with scenarios {
+  input = """
+    shard a holds plans basic
+    shard b holds prices local
+    shard c holds prices roam
+    at 0s change launch via a: basic price local; local rate 10; roam rate 50
+    at 1s jump b by 1s
+    at 1s change x via b: local rate 12
+    at 1500ms change y via c: roam rate 60
+
+    """
+
+  stdout = """
+    Times are in milliseconds.
+
+    change     begun  timestamp   wait  finished  proposals
+    launch     0.000      5.001  7.007     9.007  a 4.000, b 5.001, c 5.001
+    x       1000.000   2004.500  9.006  1009.006  b 2004.500
+    y       1500.000   1504.750  9.506  1509.506  c 1504.750
+
+    call  timestamp  asked  wait  held by  plan  price  seconds  cents
+
+    The clock on b was out of its bounds at 1000.000.
+    BROKEN  a change begun after another finished has a larger timestamp
+              y (1504.750) began after x (2004.500) finished
+    ok      no timestamp is below a participant's proposal
+    BROKEN  no change was seen until its timestamp had passed
+              x (2004.500) was seen at 1009.006
+    ok      each change ended the same way on all of its shards
+    ok      each read agrees with the final history
+    ok      each repriced call cost the same
+
+    """
+
+  with_tool(() => {
+    expect run_command("run -", input: input) == CommandResult { exit_code: 1, stdout }
+  })
+}
+
+test "a trace shows each request of a change without `within`, and its abort after 3.15s"
+    with scenarios {
+  input = """
+    shard a holds plans basic
+    shard b holds prices local
+    at 0s crash b for 3151ms
+    at 0s change x via a: local rate 12
+
+    """
+
+  stdout = """
+        0.000  [-4.000, 4.000]       b crashes
+        0.000  [-4.000, 4.000]       a begins x
+        1.000  [-3.001, 5.001]       b misses from a: prepare x
+       50.000  [45.975, 54.025]      a still lacks a vote for x
+       51.000  [46.974, 55.026]      b misses from a: prepare x
+      150.000  [145.925, 154.075]    a still lacks a vote for x
+      151.000  [146.924, 155.076]    b misses from a: prepare x
+      350.000  [345.825, 354.175]    a still lacks a vote for x
+      351.000  [346.824, 355.176]    b misses from a: prepare x
+      750.000  [745.625, 754.375]    a still lacks a vote for x
+      751.000  [746.624, 755.376]    b misses from a: prepare x
+     1550.000  [1545.225, 1554.775]  a still lacks a vote for x
+     1551.000  [1546.224, 1555.776]  b misses from a: prepare x
+     3150.000  [3144.425, 3155.575]  a still lacks a vote for x
+     3150.000  [3144.425, 3155.575]  a announces that x is aborted
+     3151.000  [3145.424, 3156.576]  b restarts
+     3151.000  [3145.424, 3156.576]  b hears from a: x is aborted
+     3151.000  [3145.424, 3156.576]  b records that x is aborted
+     3152.000  [3146.424, 3157.576]  a hears from b: I have the outcome of x
+
+    """
+
+  with_tool(() => {
+    expect run_command("trace -", input: input) == CommandResult { stdout }
+  })
+}
+
+test "a vote that takes 3.15s is too late, unless the change has a longer limit" with scenarios {
+  input = """
+    shard a holds plans basic
+    shard b holds prices local
+    network delay 1575ms
+    at 0s change x via a: local rate 12
+    at 0s change y via a within 3150001us: local rate 9
+
+    """
+
+  stdout = """
+    Times are in milliseconds.
+
+    change  begun  timestamp   wait  finished  proposals
+    x       0.000    aborted      -  3150.000  b 1579.788
+    y       0.000   1579.788  0.000  3150.000  b 1579.788
+
+    call  timestamp  asked  wait  held by  plan  price  seconds  cents
+
+    No clock was seen out of its bounds.
+    ok      a change begun after another finished has a larger timestamp
+    ok      no timestamp is below a participant's proposal
+    ok      no change was seen until its timestamp had passed
+    ok      each change ended the same way on all of its shards
+    ok      each read agrees with the final history
+    ok      each repriced call cost the same
+
+    """
+
+  with_tool(() => {
+    expect run_command("run -", input: input) == CommandResult { stdout }
+  })
+}
+
+test "a trace shows what waited through two crashes, and begins at the restart" with scenarios {
+  input = """
+    shard a holds plans basic
+    shard b holds prices local
+    at 0s crash a for 2s
+    at 500ms change x via a: local rate 12
+    at 1s crash a for 3s
+    at 1s call ann via a: plan basic seconds 60
+    at 3s change y via a: local rate 9
+
+    """
+
+  stdout = """
+        0.000  [-4.000, 4.000]       a crashes
+     1000.000  [995.500, 1004.500]   a crashes
+     4000.000  [3994.000, 4006.000]  a restarts
+     4000.000  [3994.000, 4006.000]  a begins x
+     4000.000  [3994.000, 4006.000]  a announces that x is aborted
+     4000.000  [3994.000, 4006.000]  a is asked to price ann
+     4000.000  [3994.000, 4006.000]  a begins y
+     4000.000  [3994.000, 4006.000]  a hears from a: what was basic at 1000.000?
+     4000.000  [3994.000, 4006.000]  a hears from a: basic at 1000.000 wasn't set
+     4000.000  [3994.000, 4006.000]  a finds no tariff for ann
+     4001.000  [3994.999, 4007.001]  b hears from a: x is aborted
+     4001.000  [3994.999, 4007.001]  b records that x is aborted
+     4001.000  [3994.999, 4007.001]  b hears from a: prepare y
+     4002.000  [3995.999, 4008.001]  a hears from b: I have the outcome of x
+     4002.000  [3995.999, 4008.001]  a hears from b: I propose 4007.001 for y
+     4002.000  [3995.999, 4008.001]  a stamps y with 4007.001
+     4013.003  [4006.996, 4019.010]  a checks whether the timestamp of y has passed
+     4013.009  [4007.002, 4019.016]  a checks whether the timestamp of y has passed
+     4013.009  [4007.002, 4019.016]  a announces that y is committed at 4007.001
+     4014.009  [4008.001, 4020.017]  b hears from a: y is committed at 4007.001
+     4014.009  [4008.001, 4020.017]  b records that y is committed at 4007.001
+     4015.009  [4009.001, 4021.017]  a hears from b: I have the outcome of y
+
+    """
+
+  with_tool(() => {
+    expect run_command("trace -", input: input) == CommandResult { stdout }
+  })
+}
+
+test "a trace shows a setting that lets a read go" with scenarios {
+  input = """
+    shard a holds plans basic
+    shard b holds prices local
+    at 9900ms jump a by -1h
+    at 9960ms call ann via b: plan basic seconds 60
+
+    """
+
+  stdout = """
+     9900.000  [-3590108.950, -3590091.050]  a has its clock jump by -3600000.000
+     9960.000  [9951.020, 9968.980]  b is asked to price ann
+     9961.000  [-3590047.981, -3590030.019]  a hears from b: what was basic at 9960.000?
+     9961.000  [-3590047.981, -3590030.019]  a holds a read for ann until its timestamp may have come
+    10000.000  [9996.000, 10004.000]  a has its clock set, and checks whether it can read basic at 9960.000 yet
+    10001.000  [9996.999, 10005.001]  b hears from a: basic at 9960.000 wasn't set
+    10001.000  [9996.999, 10005.001]  b finds no tariff for ann
+
+    """
+
+  with_tool(() => {
+    expect run_command("trace -", input: input) == CommandResult { stdout }
+  })
+}
+
+test "a commit wait keeps up with a clock that's only a little fast" with scenarios {
+  input = """
+    shard a holds plans basic
+    shard b holds prices local
+    clock b doubt 2s drift 550
+    at 1s change x via b: local rate 12
+
+    """
+
+  stdout = """
+    Times are in milliseconds.
+
+    change     begun  timestamp      wait  finished  proposals
+    x       1000.000   3001.050  4000.802  5000.802  b 3001.050
+
+    call  timestamp  asked  wait  held by  plan  price  seconds  cents
+
+    No clock was seen out of its bounds.
+    ok      a change begun after another finished has a larger timestamp
+    ok      no timestamp is below a participant's proposal
+    ok      no change was seen until its timestamp had passed
+    ok      each change ended the same way on all of its shards
+    ok      each read agrees with the final history
+    ok      each repriced call cost the same
+
+    """
+
+  with_tool(() => {
+    expect run_command("run -", input: input) == CommandResult { stdout }
+  })
+}
+
+test "a seed decides what a lossy network does to a run" with scenarios {
+  input = """
+    shard a holds plans basic
+    shard b holds prices local
+    shard c holds prices roam
+    at 0s change launch via a: basic price local; local rate 10; roam rate 50
+    network jitter 3ms loss 30 repeat 30
+    at 2s change rise via a: local rate 12; roam rate 60
+    at 2001ms call ann via c: plan basic seconds 60
+    at 3s call bob via c: plan basic seconds 60
+    at 5s reprice ann via b
+
+    """
+
+  stdout = """
+    Times are in milliseconds.
+
+    change     begun  timestamp   wait  finished  proposals
+    launch     0.000     56.114  4.063    60.146  a 4.000, b 56.114, c 6.951
+    rise    2000.000   2007.693  8.584  2012.701  b 2007.693, c 2007.134
+
+    call  timestamp     asked     wait  held by  plan          price         seconds  cents
+    ann    2001.000  2001.000  109.765  -        basic@launch  local@launch       60     10
+    bob    3000.000  3000.000    9.906  -        basic@launch  local@rise         60     12
+    ann    2001.000  5000.000    5.932  -        basic@launch  local@launch       60     10
+
+    No clock was seen out of its bounds.
+    ok      a change begun after another finished has a larger timestamp
+    ok      no timestamp is below a participant's proposal
+    ok      no change was seen until its timestamp had passed
+    ok      each change ended the same way on all of its shards
+    ok      each read agrees with the final history
+    ok      each repriced call cost the same
+
+    """
+
+  with_tool(() => {
+    expect run_command("run - --seed 5", input: input) == CommandResult { stdout }
+  })
+}

@@ -312,3 +312,17 @@ test "a bystander that reads its bad clock alters no step on any other node" (
   run(scene, seed, entry => if entry.node != 2 { watched.push(entry) })
   expect watched == alone
 }
+
+test "in one microsecond, `within` aborts its change first, and the default limit comes later" {
+  aborted = played("""
+    at 0s crash b for 1m
+    at 0s change plain via a: local rate 1
+    at 0s change limited via a within 3150ms: local rate 2
+    """)
+    .filter_map(entry => {
+      :told(:finished(id, :aborted)) = entry.what else return none
+      (entry.time, id.number)
+    })
+
+  expect aborted == [(3_150_000, 1), (3_150_000, 0)]
+}
