@@ -42,8 +42,9 @@ fn message(scenario: Scenario, sent: Message) -> Text {
 
 fn waking(scenario: Scenario, timer: Timer) -> Text {
   match timer {
-    :votes_due(id, _) => "still lacks a vote for {scenario.change_name(id)}"
-    :limit_reached(id) => "still lacks a vote for {scenario.change_name(id)}, at its limit"
+    :limit_reached(id) if scenario.changes[id.number].change.limit is not none =>
+      "still lacks a vote for {scenario.change_name(id)}, at its limit"
+    :votes_due(id, _) | :limit_reached(id) => "still lacks a vote for {scenario.change_name(id)}"
     :commit_wait(id) => "checks whether the timestamp of {scenario.change_name(id)} has passed"
     :confirmations_due(id, _) => "repeats the outcome of {scenario.change_name(id)}"
     :answer_due(query, _) => "asks again: what was {subject(query)}?"

@@ -90,7 +90,8 @@ pub spec fn Node.may_do(self, action: Action) -> Bool {
     :send(to, message) => @stands_by(to, message)
     :tell(:finished(id, outcome)) => @has_decided(id, outcome)
     :tell(:applied(id, outcome)) => @shard.outcomes.get(id) == outcome
-    :set_timer(delay, :limit_reached(id)) => @change(id) is some(change) and change.limit == delay
+    :set_timer(delay, :limit_reached(id)) =>
+      @rounds.get(id) is some(round) and round.ends_at_limit(delay)
     else => true
   }
 }
@@ -101,11 +102,6 @@ pub spec fn Node.may_announce(self, notice: Notice, now: Reading) -> Bool {
     not @has_decided(id, outcome)
       and if outcome is :committed(timestamp) { timestamp < now.earliest }
   }
-}
-
-// Whether the change has a limit of its own, and has been aborted.
-pub spec fn Node.has_aborted_limited(self, id: ChangeId) -> Bool {
-  @has_decided(id, :aborted) and @change(id) is some(change) and change.limit is not none
 }
 
 // Whether all that the node has committed has a timestamp before this time.
@@ -177,9 +173,9 @@ pub fn Node.handle(edit self, prompt: Prompt, now: Reading) -> List<Action> {
     result.has(:tell(:finished(id, :aborted)))
   }
 
-  // Nothing else aborts such a change, but a crash.
+  // Nothing else aborts a change, but a crash.
   claim every id: ChangeId {
-    if @has_aborted_limited(id) and not (old self).has_aborted_limited(id) {
+    if @has_decided(id, :aborted) and not (old self).has_decided(id, :aborted) {
       match prompt {
         :restart => true
         :timer(:limit_reached(due)) => due == id

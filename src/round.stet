@@ -5,10 +5,7 @@ import ./protocol { Action, first_pause, next_pause }
 import ./tariff { NodeId }
 import ./timing { Micros, Reading, millisecond }
 
-// A change with no limit of its own is aborted if a vote is still missing after a pause this long,
-// which is the sixth.
-const last_pause_for_votes = 1600 * millisecond
-const default_limit = 2 * last_pause_for_votes - first_pause  // Those six pauses together.
+const default_limit = 3150 * millisecond
 
 pub type Stage = voting | waiting(timestamp: Micros) | decided(Outcome)
 
@@ -51,16 +48,21 @@ pub spec fn Round.allows(self, timestamp: Micros) -> Bool {
 }
 
 // A round sends each participant all of its writes, announces only the outcome that it has reached,
-// and speaks for no shard or pricer. A timer for its limit runs for the whole limit.
+// and speaks for no shard or pricer. A timer for its limit ends at that limit.
 pub spec fn Round.may_do(self, action: Action) -> Bool {
   match action {
     :send(_, :decision(id, outcome)) | :tell(:finished(id, outcome)) =>
       id == @change.id and @stage == :decided(outcome)
     :send(to, :prepare(id, share)) => id == @change.id and @change.asks(to, share)
-    :set_timer(delay, :limit_reached(id)) => id == @change.id and @change.limit == delay
+    :set_timer(delay, :limit_reached(id)) => id == @change.id and @ends_at_limit(delay)
     :tell(:stamped(_, _)) | :set_timer(_, _) => true
     else => false
   }
+}
+
+// Whether a timer of this length, set with the latest request for votes, ends at the limit.
+pub spec fn Round.ends_at_limit(self, delay: Micros) -> Bool {
+  delay == (@change.limit else (3_150_000 - @elapsed))
 }
 
 // Whether these actions send the outcome to all who may lack it, and set a timer to do so again.
@@ -93,13 +95,7 @@ pub fn Round.start(edit self, waited: Micros) -> List<Action> {
   proved require @stage is :voting
 
   // A change that's this stale could override its own correction.
-  if waited >= (@change.limit else default_limit) { return @decide(:aborted) }
-
-  requests = @ask_for_votes(first_pause)
-  limit = @change.limit else return requests
-
-  // This timer is set first, so that it comes before any vote or pause in the limit's microsecond.
-  [:set_timer(limit, :limit_reached(@change.id))] + requests
+  if waited >= @limit() { @decide(:aborted) } else { @ask_for_votes(first_pause) }
 }
 
 pub fn Round.is_over(self) -> Bool { @unconfirmed.is_empty() }
@@ -114,13 +110,8 @@ pub fn Round.step(edit self, cue: Cue, now: Reading) -> List<Action> {
   claim result.count(action => action is :tell(:finished(_, _)))
     == if @stage is :decided(_) and old @stage is not :decided(_) { 1 } else { 0 }
 
-  // No message aborts a change.
-  claim if cue is :vote(_, _) | :confirmation(_) {
-    (@stage == :decided(:aborted)) == (old @stage == :decided(:aborted))
-  }
-
-  // A change with a limit is aborted just if it's still waiting for a vote then, or at a restart.
-  claim if @change.limit is not none and old @stage != :decided(:aborted) {
+  // A change is aborted just if it's still waiting for a vote at its limit, or at a restart.
+  claim if old @stage != :decided(:aborted) {
     (@stage == :decided(:aborted)) == (old @stage is :voting and cue is :limit_reached | :restart)
   }
 
@@ -162,10 +153,12 @@ pub fn Round.step(edit self, cue: Cue, now: Reading) -> List<Action> {
 
   match (@stage, cue) {
     (:voting, :vote(from, proposal)) => @count_vote(from, proposal, now)
-    (:voting, :votes_due(pause)) if @change.limit is not none or pause < last_pause_for_votes =>
-      @ask_again(pause)
+    (:voting, :votes_due(pause)) => {
+      @elapsed += pause
+      @ask_for_votes(next_pause(pause))
+    }
     // Aborting after a crash means that votes needn't be saved as they come in.
-    (:voting, :votes_due(_) | :limit_reached | :restart) => @decide(:aborted)
+    (:voting, :limit_reached | :restart) => @decide(:aborted)
     (:waiting(timestamp), :commit_wait_over | :restart) => @commit_or_wait(timestamp, now)
     // The limit doesn't end a commit wait. The change can't show yet, and mustn't be aborted.
     (:waiting(_), :limit_reached) => []
@@ -179,7 +172,9 @@ pub fn Round.step(edit self, cue: Cue, now: Reading) -> List<Action> {
   }
 }
 
-fn Round.ask_for_votes(self, pause: Micros) -> List<Action> {
+fn Round.limit(self) -> Micros { @change.limit else default_limit }
+
+fn Round.ask_for_votes(self, usual_pause: Micros) -> List<Action> {
   claim every action in result { @may_do(action) }
   claim result.count(action => action is :tell(:finished(_, _))) == 0
 
@@ -189,15 +184,27 @@ fn Round.ask_for_votes(self, pause: Micros) -> List<Action> {
     actions.push(:send(shard, :prepare(@change.id, Share { writes, kind: @change.kind })))
   }
 
-  actions + [:set_timer(pause, :votes_due(@change.id, pause))]
+  @set_vote_timers(edit actions, usual_pause)
+  actions
 }
 
-// The pauses shorten as a limit nears, so that a shard that's back by then is still asked in time.
-fn Round.ask_again(edit self, last_pause: Micros) -> List<Action> {
-  @elapsed += last_pause
-  usual = next_pause(last_pause)
-  limit = @change.limit else return @ask_for_votes(usual)
-  @ask_for_votes(max(first_pause, min(usual, (limit - @elapsed) / 2)))
+// Sets the timers that follow a request for votes. This is all that `within` alters, but for the
+// limit's length. Timers that end in one microsecond fire in the order that they were set.
+fn Round.set_vote_timers(self, edit actions: List<Action>, usual_pause: Micros) {
+  left = @limit() - @elapsed
+  var pause = usual_pause
+  if @change.limit is not none {
+    // The limit's timer is set first, so that it comes before any vote or pause in its microsecond.
+    if @elapsed == 0 { actions.push(:set_timer(left, :limit_reached(@change.id))) }
+
+    // The pauses shorten as the limit nears, so that a shard that's back by then is still asked.
+    pause = max(first_pause, min(usual_pause, left / 2))
+  } else if left <= usual_pause {
+    // The default limit's timer takes the place of the last pause, so most changes never need it.
+    return actions.push(:set_timer(left, :limit_reached(@change.id)))
+  }
+
+  actions.push(:set_timer(pause, :votes_due(@change.id, pause)))
 }
 
 fn Round.count_vote(edit self, from: NodeId, proposal: Micros, now: Reading) -> List<Action> {

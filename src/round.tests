@@ -65,9 +65,19 @@ test "a repeated vote or a stranger's doesn't stand in for a missing one" {
 
 test "a crash or a long silence aborts a change that lacks votes" {
   var round = begun_at_100()
-  cue = each(Cue.restart, Cue.votes_due(last_pause_for_votes))
+  cue = each(Cue.restart, Cue.limit_reached)
   expect round.step(cue, around(200)) == announcement(:aborted)
   for shard in 1..=2 { expect round.step(:vote(shard, 110), around(201)) == [] }
+}
+
+test "without `within`, the sixth pause is the one that ends at the limit" {
+  var round = begun_at_100(), actions = round.start(0)
+  for pause in [50_000, 100_000, 200_000, 400_000, 800_000] {
+    expect actions[2..] == [:set_timer(pause, :votes_due(id, pause))]
+    actions = round.step(:votes_due(pause), around(200))
+  }
+
+  expect actions[2..] == [:set_timer(1_600_000, :limit_reached(id))]
 }
 
 test "a limit doesn't end a commit wait" {
