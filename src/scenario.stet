@@ -40,3 +40,12 @@ pub data Scenario {
 }
 
 pub fn Scenario.change_name(self, id: ChangeId) -> Str { @changes[id.number].name }
+
+// The node that has to be up to begin this change or price this call. It's none for a fault.
+pub fn Scenario.handed_to(self, event: Event) -> NodeId? {
+  match event {
+    :change(number) => @changes[number].change.id.coordinator
+    :price(id) => @pricings[id].via
+    :crash(_, _) | :isolate(_, _) | :jump(_, _) => none
+  }
+}

@@ -6,7 +6,7 @@ import ./cluster { Cluster, Effects, Packet, PacketId }
 import ./drift { DriftingClock, next_setting, sync_period }
 import ./node { Prompt }
 import ./protocol { Message, Notice, PricingId, Timer }
-import ./scenario { Event, Network, Percent, Scenario }
+import ./scenario { Network, Percent, Scenario }
 import ./tariff { NodeId }
 import ./timing { Micros, Reading }
 
@@ -26,9 +26,11 @@ pub type Happening =
   | isolated(length: Micros)
   | jumped(amount: Micros)
 
+type EventNumber = Size  // A position in the scenario's events.
+
 // A task that names a count of crashes is void if the node has crashed again since.
 type Task =
-  | play(Event)
+  | play(EventNumber)
   | arrive(PacketId, is_repeat: Bool)
   | fire(NodeId, crashes: Int, Timer)
   | restart(NodeId, crashes: Int)
@@ -42,8 +44,7 @@ type Machine {
   crashes: Int = 0,
   down_until: Micros? = none,
   isolated_until: Micros = 0,
-  // Requests whose users are waiting for it to come back up, and since when.
-  backlog: List<(Micros, Prompt)> = [],
+  backlog: List<EventNumber> = [],  // The changes and calls that are waiting for it to restart.
 }
 
 type Simulation {
@@ -66,7 +67,7 @@ pub fn run<E>(scenario: Scenario, seed: Int, observe: fn(Entry) fails E) {
     rng: random.new(seed),
   }
 
-  for (time, event) in scenario.events { simulation.schedule(time, :play(event)) }
+  for number, (time, _) in scenario.events { simulation.schedule(time, :play(number)) }
   while simulation.agenda.pop(is_sooner) is some(next) {
     simulation.cluster.advance_to(next.time)
     simulation.perform(next.task, scenario)
@@ -89,20 +90,26 @@ fn Simulation.next_order(edit self) -> Int {
 
 fn Simulation.perform(edit self, task: Task, scenario: Scenario) {
   match task {
-    :play(event) => @play(event, scenario)
+    :play(number) => @play(number, scenario)
     :arrive(id, is_repeat) => @arrive(id, is_repeat)
     :fire(node, crashes, _) | :restart(node, crashes) if crashes < @machines[node].crashes => {}
     :fire(node, _, timer) => @prompt(node, :timer(timer))
-    :restart(node, _) => @restart(node)
+    :restart(node, _) => @restart(node, scenario)
     :set_clock(node) => @set_clock(node)
   }
 }
 
-fn Simulation.play(edit self, event: Event, scenario: Scenario) {
+// An event is played at its line's time, or when the node that it's handed to is back up.
+fn Simulation.play(edit self, number: EventNumber, scenario: Scenario) {
+  (line_time, event) = scenario.events[number]
+  if scenario.handed_to(event) is some(node) and @is_down(node) {
+    return @machines[node].backlog.push(number)
+  }
+
   match event {
-    :change(number) => {
-      change = scenario.changes[number].change
-      @prompt(change.id.coordinator, :begin(change, 0))
+    :change(index) => {
+      change = scenario.changes[index].change
+      @prompt(change.id.coordinator, :begin(change, @cluster.now - line_time))
     }
     :price(id) => @prompt(scenario.pricings[id].via, :price(id, scenario.pricings[id].call))
     :crash(node, length) => @crash(node, length)
@@ -134,17 +141,13 @@ fn Simulation.crash(edit self, node: NodeId, length: Micros) {
   @note(node, :crashed)
 }
 
-fn Simulation.restart(edit self, node: NodeId) {
+fn Simulation.restart(edit self, node: NodeId, scenario: Scenario) {
   @machines[node].down_until = none
   @prompt(node, :restart)
-  for (since, request) in replace(edit @machines[node].backlog, []) {
-    waited = @cluster.now - since
-    @prompt(node, if request is :begin(change, _) { :begin(change, waited) } else { request })
-  }
+  for number in replace(edit @machines[node].backlog, []) { @play(number, scenario) }
 }
 
 fn Simulation.prompt(edit self, node: NodeId, take prompt: Prompt) {
-  if @is_down(node) { return @machines[node].backlog.push((@cluster.now, prompt)) }
   effects = @cluster.prompt(node, prompt, @reading(node))
   match prompt {
     :begin(change, _) => @note(node, :begun(change.id))
