@@ -3,7 +3,9 @@ import ./timing { Micros, Reading, millisecond, second }
 
 pub const sync_period = 10 * second
 
-pub fn next_setting(now: Micros) -> Micros { now - now.floor_mod(sync_period) + sync_period }
+// A setting in this very microsecond is the last one, and not the next.
+pub fn last_setting(now: Micros) -> Micros { now - now.floor_mod(sync_period) }
+pub fn next_setting(now: Micros) -> Micros { last_setting(now) + sync_period }
 
 // The fastest drift that a clock's bounds allow for, in parts per million.
 pub const allowed_drift = 500

@@ -1,9 +1,8 @@
 // Plays a scenario on a cluster, with simulated clocks, crashes and network.
 import random
-import ./alarms { Alarm, Alarms, due_once_set }
+import ./alarms { AlarmClock, Errand }
 import ./change { ChangeId }
 import ./cluster { Cluster, Effects, Packet, PacketId }
-import ./drift { DriftingClock, next_setting, sync_period }
 import ./node { Prompt }
 import ./protocol { Message, Notice, PricingId, Timer }
 import ./scenario { Network, Percent, Scenario }
@@ -39,8 +38,7 @@ type Task =
 data Scheduled { time: Micros, order: Int, task: Task }
 
 type Machine {
-  clock: DriftingClock,
-  alarms: Alarms = Alarms(),
+  clock: AlarmClock,
   crashes: Int = 0,
   down_until: Micros? = none,
   isolated_until: Micros = 0,
@@ -62,7 +60,7 @@ type Simulation {
 pub fn run<E>(scenario: Scenario, seed: Int, observe: fn(Entry) fails E) {
   var simulation = Simulation {
     cluster: Cluster(scenario.shards.size),
-    machines: scenario.shards.map(shard => Machine { clock: shard.clock }),
+    machines: scenario.shards.map(shard => Machine { clock: AlarmClock(shard.clock) }),
     network: scenario.network,
     rng: random.new(seed),
   }
@@ -95,7 +93,10 @@ fn Simulation.perform(edit self, task: Task, scenario: Scenario) {
     :fire(node, crashes, _) | :restart(node, crashes) if crashes < @machines[node].crashes => {}
     :fire(node, _, timer) => @prompt(node, :timer(timer))
     :restart(node, _) => @restart(node, scenario)
-    :set_clock(node) => @set_clock(node)
+    :set_clock(node) => {
+      @settings.swap_remove((node, @cluster.now))
+      for errand in @machines[node].clock.set(@cluster.now) { @run_errand(node, errand) }
+    }
   }
 }
 
@@ -117,18 +118,10 @@ fn Simulation.play(edit self, number: EventNumber, scenario: Scenario) {
       @machines[node].isolated_until = max(@machines[node].isolated_until, @cluster.now + length)
       @note(node, :isolated(length))
     }
-    :jump(node, amount) => @jump(node, amount)
-  }
-}
-
-fn Simulation.jump(edit self, node: NodeId, amount: Micros) {
-  @machines[node].clock.jump(@cluster.now, amount)
-  @note(node, :jumped(amount))
-
-  // A jump in the microsecond of a setting is part of the new reading, until the next undoes it.
-  if @cluster.now % sync_period == 0 {
-    @schedule_setting(node, @cluster.now)
-    @schedule_setting(node, next_setting(@cluster.now))
+    :jump(node, amount) => {
+      for errand in @machines[node].clock.jump(amount, @cluster.now) { @run_errand(node, errand) }
+      @note(node, :jumped(amount))
+    }
   }
 }
 
@@ -136,7 +129,7 @@ fn Simulation.crash(edit self, node: NodeId, length: Micros) {
   until = max(@machines[node].down_until else @cluster.now, @cluster.now + length)
   @machines[node].down_until = until
   @machines[node].crashes += 1
-  @machines[node].alarms = Alarms()
+  @machines[node].clock.drop_alarms()
   @schedule(until - @cluster.now, :restart(node, @machines[node].crashes))
   @note(node, :crashed)
 }
@@ -176,9 +169,13 @@ fn Simulation.arrive(edit self, id: PacketId, is_repeat: Bool) {
   }
 }
 
-fn Simulation.follow(edit self, node: NodeId, effects: Effects) {
-  for notice in effects.notices { @note(node, :told(notice)) }
-  for (delay, timer) in effects.timers { @start_timer(node, delay, timer) }
+fn Simulation.follow(edit self, node: NodeId, take effects: Effects) {
+  for notice in take effects.notices { @note(node, :told(notice)) }
+  for (delay, timer) in take effects.timers {
+    order = @next_order()
+    @run_errand(node, @machines[node].clock.start_timer(timer, delay, order, @cluster.now))
+  }
+
   for id in effects.sent {
     packet = @cluster.in_flight[id]
     if packet.to == node {
@@ -191,39 +188,16 @@ fn Simulation.follow(edit self, node: NodeId, effects: Effects) {
   }
 }
 
-fn Simulation.start_timer(edit self, node: NodeId, delay: Micros, timer: Timer) {
-  edge = timer.edge() else return @schedule(delay, :fire(node, @machines[node].crashes, timer))
-  order = @next_order()
-  moved = due_once_set(@machines[node].clock, edge, @cluster.now, delay)
-  @arm(node, Alarm { timer, order, due: @cluster.now + delay, due_once_set: moved })
-}
-
-// An alarm goes on the agenda only once no setting can move it.
-fn Simulation.arm(edit self, node: NodeId, alarm: Alarm) {
-  (clock, now) = (@machines[node].clock, @cluster.now)
-  time = alarm.overtaken_at(clock, now) else alarm.due
-  if time <= next_setting(now) {
-    task = Task.fire(node, @machines[node].crashes, alarm.timer)
-    @agenda.push(Scheduled { time, order: alarm.order, task }, is_sooner)
-  } else {
-    setting = @machines[node].alarms.add(alarm, clock, now)
-    @schedule_setting(node, setting)
-  }
-}
-
-fn Simulation.schedule_setting(edit self, node: NodeId, time: Micros) {
-  if @settings.add((node, time)) { @schedule(time - @cluster.now, :set_clock(node)) }
-}
-
-fn Simulation.set_clock(edit self, node: NodeId) {
-  (clock, now) = (@machines[node].clock, @cluster.now)
-  @settings.swap_remove((node, now))
-  for alarm in @machines[node].alarms.take_near(clock, now) {
-    if alarm.due == max(now, alarm.due_once_set - clock.jump_error(now)) {
-      @arm(node, alarm)
-    } else {
-      @prompt(node, :clock_set(alarm.timer))
+fn Simulation.run_errand(edit self, node: NodeId, take errand: Errand) {
+  match take errand {
+    :fire(timer, time, order) => {
+      task = Task.fire(node, @machines[node].crashes, timer)
+      @agenda.push(Scheduled { time, order, task }, is_sooner)
     }
+    :set_clock(time) => if @settings.add((node, time)) {
+      @schedule(time - @cluster.now, :set_clock(node))
+    }
+    :tell_node(timer) => @prompt(node, :clock_set(timer))
   }
 }
 

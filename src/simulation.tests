@@ -1,5 +1,5 @@
 // A run's rules would also hold if its faults never happened, so these tests see that they do.
-import ./drift { Drift, allowed_drift, sync_period }
+import ./drift { Drift, DriftingClock, allowed_drift, sync_period }
 import ./parser
 import ./scenario { ShardSetup }
 
