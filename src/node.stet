@@ -10,7 +10,7 @@ import ./shard { Shard }
 import ./tariff { NodeId }
 import ./timing { Micros, Reading }
 
-// All but the waiting queries is saved before a step's actions are carried out, and survives a
+// All but the held queries is saved before a step's actions are carried out, and survives a
 // crash.
 pub type Node {
   pub readonly shard: Shard = Shard(),
@@ -18,7 +18,6 @@ pub type Node {
   open_rounds: Set<ChangeId> = Set(),
   pub readonly pricer: Pricer = Pricer(),
   held_queries: HeldQueries = HeldQueries(),
-  early_queries: Set<(NodeId, Query)> = Set(),  // Each has one timer, however often it's asked.
 }
   claim every id, round in @rounds { round.change.id == id }
   // A restart resumes only the open rounds, so none is closed while a participant may need it.
@@ -201,21 +200,8 @@ pub fn Node.handle(edit self, prompt: Prompt, now: Reading) -> List<Action> {
   match prompt {
     :begin(change, waited) => @begin(change, waited, now)
     :price(pricing, call) => @pricer.start(pricing, call)
-    :timer(:votes_due(id, pause)) => @step_round(id, :votes_due(pause), now)
-    :timer(:limit_reached(id)) => @step_round(id, :limit_reached, now)
-    :timer(:commit_wait(id)) | :clock_set(:commit_wait(id)) =>
-      @step_round(id, :commit_wait_over, now)
-    :timer(:confirmations_due(id, pause)) => @step_round(id, :confirmations_due(pause), now)
-    :timer(:answer_due(query, pause)) => @pricer.ask_again(query, pause)
-    :timer(:early_query(from, query)) => {
-      _ = @early_queries.swap_remove((from, query))
-      @serve(from, query, now)
-    }
-    :clock_set(:early_query(from, query)) => {
-      is_still_held = @early_queries.swap_remove((from, query))
-      if is_still_held { @serve(from, query, now) } else { [] }
-    }
-    :clock_set(_) => panic("a pause doesn't depend on the clock")
+    :timer(timer) => @wake(timer, now)
+    :clock_set(timer) => @follow_setting(timer, now)
     :restart => @restart(now)
   }
 }
@@ -283,6 +269,32 @@ fn Node.begin(edit self, change: Change, waited: Micros, now: Reading) -> List<A
   actions
 }
 
+fn Node.wake(edit self, timer: Timer, now: Reading) -> List<Action> {
+  match timer {
+    :votes_due(id, pause) => @step_round(id, :votes_due(pause), now)
+    :limit_reached(id) => @step_round(id, :limit_reached, now)
+    :commit_wait(id) => @step_round(id, :commit_wait_over, now)
+    :confirmations_due(id, pause) => @step_round(id, :confirmations_due(pause), now)
+    :answer_due(query, pause) => @pricer.ask_again(query, pause)
+    :early_query(from, query) => {
+      _ = @held_queries.release_from_clock(from, query)
+      @serve(from, query, now)
+    }
+  }
+}
+
+fn Node.follow_setting(edit self, timer: Timer, now: Reading) -> List<Action> {
+  match timer {
+    :commit_wait(id) => @step_round(id, :commit_wait_over, now)
+    :early_query(from, query) => {
+      // A repeat of the query may already have got past the clock.
+      was_held = @held_queries.release_from_clock(from, query)
+      if was_held { @serve(from, query, now) } else { [] }
+    }
+    else => panic("a pause doesn't depend on the clock")
+  }
+}
+
 fn Node.step_round(edit self, id: ChangeId, cue: Cue, now: Reading) -> List<Action> {
   edit round = @rounds.get(id) else panic("only a change's coordinator gets its votes and timers")
   actions = round.step(cue, now)
@@ -305,16 +317,16 @@ fn Node.apply(edit self, id: ChangeId, outcome: Outcome, now: Reading) -> List<A
 
 fn Node.serve(edit self, from: NodeId, query: Query, now: Reading) -> List<Action> {
   found = @shard.read(query.item.name, query.timestamp, now)
-  if found is not :too_early { _ = @early_queries.swap_remove((from, query)) }
+  if found is not :too_early { _ = @held_queries.release_from_clock(from, query) }
   match found {
     :answer(version) => [:send(from, :answer(query, version))]
     :undecided(id) => {
-      @held_queries.add(from, query)
+      @held_queries.hold_for_changes(from, query)
       [:tell(:held(query.pricing, :undecided(id)))]
     }
-    :too_early if @early_queries.has((from, query)) => []
     :too_early => {
-      @early_queries.add((from, query))
+      // It has one timer, however often it's asked.
+      if not @held_queries.hold_for_clock(from, query) { return [] }
       delay = query.timestamp - now.latest
       [:tell(:held(query.pricing, :too_early)), :set_timer(delay, :early_query(from, query))]
     }
@@ -327,7 +339,6 @@ fn Node.restart(edit self, now: Reading) -> List<Action> {
   }
 
   @held_queries = HeldQueries()
-  @early_queries.clear()
   var actions = @pricer.resume()
   for id in @open_rounds.keys() { actions += @step_round(id, :restart, now) }
   actions
