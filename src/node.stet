@@ -1,5 +1,7 @@
 // The rules that every node follows. A node holds a shard, coordinates the changes that are handed
 // to it, and prices the calls that are. It knows the time only from its own clock's readings.
+part node_claims
+
 import ./bill { Call }
 import ./change { Change, ChangeId, Outcome }
 import ./holding { HeldQueries }
@@ -36,166 +38,13 @@ pub type Prompt =
 
 pub fn Node.new() -> Node { Node {} }
 
-// The change that was handed to this node to coordinate.
-pub spec fn Node.change(self, id: ChangeId) -> Change? { @rounds.get(id)?.change }
-
-pub spec fn Node.has_decided(self, id: ChangeId, outcome: Outcome) -> Bool {
-  @rounds.get(id) is some(round) and round.stage == :decided(outcome)
-}
-
-// Whether the node's saved state bears out a message from it to that recipient.
-pub spec fn Node.stands_by(self, to: NodeId, message: Message) -> Bool {
-  match message {
-    :prepare(id, share) => @change(id) is some(change) and change.asks(to, share)
-    :vote(id, proposal) => @shard.proposals.get(id) == proposal
-    :decision(id, outcome) => @has_decided(id, outcome)
-    :answer(query, version) => @shard.is_final(query.item.name, query.timestamp, version)
-    :confirmation(id) => @shard.outcomes.has(id)
-    :query(_) => true
-  }
-}
-
-// A node never takes back a write, a vote, a decision or an answer.
-pub spec fn Node.keeps_word_of(self, earlier: Node) -> Bool {
-  every to: NodeId {
-    every message: Message {
-      if earlier.stands_by(to, message) { @stands_by(to, message) }
-    }
-  }
-}
-
-pub spec fn Node.keeps_decisions_of(self, earlier: Node) -> Bool {
-  every id: ChangeId {
-    every outcome: Outcome {
-      if earlier.has_decided(id, outcome) { @has_decided(id, outcome) }
-    }
-  }
-}
-
-// Whether the node's saved state relies on this message from that sender.
-pub spec fn Node.believes(self, sender: NodeId, message: Message) -> Bool {
-  match message {
-    :prepare(id, share) => sender == id.coordinator and identical(@shard.voted_for.get(id), share)
-    :vote(id, proposal) => @rounds.get(id) is some(round) and round.votes.get(sender) == proposal
-    :decision(id, outcome) => sender == id.coordinator and @shard.outcomes.get(id) == outcome
-    :answer(query, version) => sender == query.item.shard and @pricer.believes(query, version)
-    :confirmation(id) => @rounds.get(id) is some(round) and round.is_confirmed_by(sender)
-    :query(_) => false
-  }
-}
-
-pub spec fn Node.may_do(self, action: Action) -> Bool {
-  match action {
-    :send(to, message) => @stands_by(to, message)
-    :tell(:finished(id, outcome)) => @has_decided(id, outcome)
-    :tell(:applied(id, outcome)) => @shard.outcomes.get(id) == outcome
-    :set_timer(delay, :limit_reached(id)) =>
-      @rounds.get(id) is some(round) and round.ends_at_limit(delay)
-    else => true
-  }
-}
-
-// A node announces only a change that it hadn't decided, and a commit only once its clock allows.
-pub spec fn Node.may_announce(self, notice: Notice, now: Reading) -> Bool {
-  if notice is :finished(id, outcome) {
-    not @has_decided(id, outcome)
-      and if outcome is :committed(timestamp) { timestamp < now.earliest }
-  }
-}
-
-// Whether all that the node has committed has a timestamp before this time.
-pub spec fn Node.commits_are_before(self, time: Micros) -> Bool {
-  every _, round in @rounds {
-    if round.stage is :decided(:committed(timestamp)) { timestamp < time }
-  }
-}
-
-// What the clock said when the node began this change.
-pub spec fn Node.begun(self, id: ChangeId) -> Reading? { @rounds.get(id)?.begun }
-
 pub fn Node.handle(edit self, prompt: Prompt, now: Reading) -> List<Action> {
-  // It says only what it stands by, and comes to believe nothing new.
-  claim every action in result { @may_do(action) }
-  claim every sender: NodeId {
-    every heard: Message {
-      if @believes(sender, heard) { (old self).believes(sender, heard) }
-    }
-  }
-
-  // It commits only at timestamps that have surely passed.
-  claim every time: Micros {
-    if time >= now.earliest and (old self).commits_are_before(time) { @commits_are_before(time) }
-  }
-
-  claim every id: ChangeId {
-    @begun(id)
-      == if prompt is :begin(change, _) and change.id == id { now } else { (old self).begun(id) }
-  }
-
-  claim every id: ChangeId {
-    identical(
-      @change(id),
-      if prompt is :begin(change, _) and change.id == id { change } else { (old self).change(id) },
-    )
-  }
-
-  claim every action in result {
-    if action is :tell(notice) { (old self).may_announce(notice, now) }
-  }
-
-  // After a setting, a change is announced, or waits for just what the clock now says is left.
-  claim if prompt is :clock_set(:commit_wait(id))
-      and (old @rounds).get(id)?.stage is some(:waiting(timestamp)) {
-    if timestamp < now.earliest {
-      result.has(:tell(:finished(id, :committed(timestamp))))
-    } else {
-      result.has(:set_timer(timestamp + 1 - now.earliest, :commit_wait(id)))
-    }
-  }
-
-  // A change is aborted as it begins just if it's stale, and then asks for no votes.
-  claim if prompt is :begin(change, waited) {
-    @has_decided(change.id, :aborted) == change.is_stale(waited)
-  }
-
-  claim if prompt is :begin(change, waited) and change.is_stale(waited) {
-    result.has(:tell(:finished(change.id, :aborted)))
-      and every action in result { action is not :send(_, :prepare(_, _)) }
-  }
-
-  // Otherwise its limit is timed from when it begins, and aborts it if a vote is still missing.
-  claim if prompt is :begin(change, waited) and change.limit is some(limit) and waited < limit {
-    result.has(:set_timer(limit, :limit_reached(change.id)))
-  }
-
-  claim if prompt is :timer(:limit_reached(id)) and (old @rounds).get(id)?.stage is some(:voting) {
-    result.has(:tell(:finished(id, :aborted)))
-  }
-
-  // Nothing else aborts a change, but a crash.
-  claim every id: ChangeId {
-    if @has_decided(id, :aborted) and not (old self).has_decided(id, :aborted) {
-      match prompt {
-        :restart => true
-        :timer(:limit_reached(due)) => due == id
-        :begin(change, waited) => change.id == id and change.is_stale(waited)
-        else => false
-      }
-    }
-  }
-
-  // It prices a call just as it was asked to.
-  claim every pricing: PricingId {
-    @pricer.call(pricing)
-      == if prompt is :price(asked, call) and asked == pricing {
-        call
-      } else {
-        (old @pricer).call(pricing)
-      }
-  }
-
-  // Only an answer can finish a bill.
-  claim every action in result { action is not :tell(:priced(_, _)) }
+  claim stays_truthful(old self, self, result)
+  claim begins_only_as_asked(old self, self, prompt, now)
+  claim waits_out_doubt(old self, self, now, result)
+  claim follows_settings(old self, prompt, now, result)
+  claim keeps_limits(old self, self, prompt, result)
+  claim prices_only_as_asked(old self, self, prompt, result)
 
   match prompt {
     :begin(change, waited) => @begin(change, waited, now)
@@ -219,17 +68,9 @@ pub fn Node.receive(edit self, from: NodeId, message: Message, now: Reading) -> 
     }
   }
 
-  // It commits only at timestamps that have surely passed.
-  claim every time: Micros {
-    if time >= now.earliest and (old self).commits_are_before(time) { @commits_are_before(time) }
-  }
-
   claim every id: ChangeId { @begun(id) == (old self).begun(id) }
   claim every id: ChangeId { identical(@change(id), (old self).change(id)) }
-
-  claim every action in result {
-    if action is :tell(notice) { (old self).may_announce(notice, now) }
-  }
+  claim waits_out_doubt(old self, self, now, result)
 
   // No message aborts a change.
   claim every id: ChangeId {
@@ -334,12 +175,17 @@ fn Node.serve(edit self, from: NodeId, query: Query, now: Reading) -> List<Actio
 }
 
 fn Node.restart(edit self, now: Reading) -> List<Action> {
-  claim every action in result {
-    if action is :tell(notice) { (old self).may_announce(notice, now) }
-  }
+  claim stays_truthful(old self, self, result)
+  claim waits_out_doubt(old self, self, now, result)
+  claim prices_only_as_asked(old self, self, :restart, result)
 
   @held_queries = HeldQueries()
   var actions = @pricer.resume()
-  for id in @open_rounds.keys() { actions += @step_round(id, :restart, now) }
+  for id in @open_rounds.keys() {
+    invariant waits_out_doubt(old self, self, now, actions)
+
+    actions += @step_round(id, :restart, now)
+  }
+
   actions
 }
