@@ -58,20 +58,23 @@ pub spec fn follows_settings(
 pub spec fn keeps_limits(before: Node, after: Node, prompt: Prompt, actions: [Action]) -> Bool {
   match prompt {
     // A stale change is aborted as it begins, and asks for no votes.
-    :begin(change, waited) if change.is_stale(waited) => after.has_decided(change.id, :aborted)
-      and actions.has(:tell(:finished(change.id, :aborted)))
-      and (every action in actions { action is not :send(_, :prepare(_, _)) })
-      and aborts_no_other(before, after, change.id)
+    :begin(change, waited) if change.is_stale(waited) => {
+      aborts_no_other(before, after, change.id)
+        and after.has_decided(change.id, :aborted)
+        and actions.has(:tell(:finished(change.id, :aborted)))
+        and every action in actions { action is not :send(_, :prepare(_, _)) }
+    }
     // Any other isn't, and its `within` is timed from when it begins.
-    :begin(change, _) => not after.has_decided(change.id, :aborted)
-      and (if change.limit is some(limit) {
-        actions.has(:set_timer(limit, :limit_reached(change.id)))
-      })
-      and aborts_no_other(before, after, change.id)
+    :begin(change, _) => {
+      aborts_no_other(before, after, change.id)
+        and not after.has_decided(change.id, :aborted)
+        and if change.limit is some(limit) {
+          actions.has(:set_timer(limit, :limit_reached(change.id)))
+        }
+    }
     // The limit aborts it if a vote is still missing.
-    :timer(:limit_reached(id)) => (if before.rounds.get(id)?.stage is some(:voting) {
-      actions.has(:tell(:finished(id, :aborted)))
-    }) and aborts_no_other(before, after, id)
+    :timer(:limit_reached(id)) if before.rounds.get(id)?.stage is some(:voting) =>
+      aborts_no_other(before, after, id) and actions.has(:tell(:finished(id, :aborted)))
     :restart => true
     :price(_, _) | :timer(_) | :clock_set(_) => aborts_no_other(before, after, none)
   }
@@ -128,6 +131,8 @@ pub spec fn Node.keeps_word_of(self, earlier: Node) -> Bool {
   }
 }
 
+// This follows from `keeps_word_of`, but only by way of a message that carries the decision. The
+// proofs of Node.restart, Cluster.prompt and Cluster.deliver have none to go by, and need it as is.
 pub spec fn Node.keeps_decisions_of(self, earlier: Node) -> Bool {
   every id: ChangeId {
     every outcome: Outcome {

@@ -136,15 +136,9 @@ pub fn Shard.decide(edit self, id: ChangeId, outcome: Outcome) {
     @proposals.get(id) is some(proposal) and proposal <= timestamp
   }
 
-  // A commit stores all that was prepared, unless it's a withdrawal or has been withdrawn.
-  claim if (old @undecided).get(id) is some(held) and outcome is :committed(timestamp) {
-    every name, definition in held.share.writes {
-      held.share.kind is :withdrawal(_)
-        or (held.share.kind is :scheduled(from)
-          and @has_withdrawn(name, Target { change: id, from }))
-        or @holds(name, Version { timestamp, change: id, definition, from: held.share.kind.from() })
-    }
-  }
+  // The type's claims say what's stored for each recorded outcome. This adds that it's recorded.
+  claim @outcomes.get(id) == ((old @outcomes).get(id) else outcome)
+  claim identical(@voted_for, old @voted_for)
 
   if @outcomes.has(id) { return }
   @outcomes[id] = outcome
