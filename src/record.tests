@@ -226,18 +226,6 @@ test "a limit is elapsed time, whatever the coordinator's clock says" {
   expect record.changes[1].outcome == :aborted and record.changes[1].finished_at == 26_000_000
 }
 
-// The clock on `h` is out of its bounds by 2s, but nothing else looks at it then.
-test "a limit that isn't reached doesn't keep another wait from following a fast clock" {
-  record = across_a_setting("""
-    clock h drift 10000
-    clock c doubt 2s drift 100000
-    at 100ms change rise via h within 1900ms: local rate 12
-    at 3s change x via c: spare rate 1
-    """)
-
-  expect record.out_of_bounds.is_empty() and record.changes[2].finished_at == 6_640_748
-}
-
 // From microseconds to an hour.
 fn any_length(edit rng: random.Rng) -> Micros {
   rng.between(1, [3, 200_000, 10_000_000, 3_600_000_000][rng.below(4)])

@@ -217,32 +217,9 @@ test "no read is held by the clock longer than by a node that looked at every se
   expect ends.is_empty()
 }
 
-// Enough doubt keeps a clock within its bounds, however it drifts.
-test "with good clocks, no change is still hidden 2us after its clock said that it may be seen" (
-  seed: Int,
-  drifts: [Drift; 2],
-) {
-  var scene = around_settings(seed), stamped_at = Map<ChangeId, Micros>()
-  scene.events.retain(line => line.1 is not :jump(_, _) | :crash(_, _))
-  for node, drift in drifts {
-    edit clock = scene.shards[node].clock
-    clock.drift = drift
-    clock.doubt += clock.offset.abs() + drift.abs() * sync_period / 1_000_000
-  }
-
-  run(scene, seed, entry => {
-    expect entry.reading.contains(entry.time)
-    if entry.what is :told(:stamped(id, _)) { stamped_at[id] = entry.time }
-    :told(:finished(id, :committed(timestamp))) = entry.what else return
-    expect timestamp < entry.reading.earliest
-
-    // A clock is furthest on just before it's set.
-    var before = entry.time - 2
-    while before >= stamped_at[id] {
-      expect scene.shards[entry.node].clock.reading(before).earliest <= timestamp
-      before -= before % sync_period + 1
-    }
-  })
+// Just enough doubt to keep a clock within its bounds between jumps, however it drifts.
+fn widen_doubt(edit clock: DriftingClock) {
+  clock.doubt += clock.offset.abs() + clock.drift.abs() * sync_period / 1_000_000
 }
 
 // Clocks jump, and drift by any amount. Only some have the doubt to stay in bounds between jumps.
@@ -252,7 +229,8 @@ fn with_any_clocks(seed: Int, clocks: [(Drift, Bool); 2]) -> Scenario {
     edit clock = scene.shards[node].clock
     clock.drift = drift
     if is_good {
-      clock.doubt += clock.offset.abs() + drift.abs() * sync_period / 1_000_000 + 1
+      widen_doubt(edit clock)
+      clock.doubt += 1  // For `is_steady`, which allows for rounding.
     }
   }
 
@@ -279,24 +257,65 @@ fn is_steady(scene: Scenario, node: NodeId, start: Micros, end: Micros) -> Bool 
   })
 }
 
+// Each commit, with when it got its timestamp and the entry that announces it.
+data Commit { timestamp: Micros, stamped_at: Micros, announced: Entry }
+
+fn commits_in(entries: [Entry]) -> List<Commit> {
+  var stamped_at = Map<ChangeId, Micros>(), commits = List<Commit>()
+  for entry in entries {
+    if entry.what is :told(:stamped(id, _)) { stamped_at[id] = entry.time }
+    :told(:finished(id, :committed(timestamp))) = entry.what else continue
+    expect timestamp < entry.reading.earliest
+    commits.push(Commit { timestamp, stamped_at: stamped_at[id], announced: entry })
+  }
+
+  commits
+}
+
+// Whether its coordinator's clock didn't allow the announcement 2us sooner, or at any time before.
+fn is_prompt(scene: Scenario, commit: Commit) -> Bool {
+  var before = commit.announced.time - 2
+  while before >= commit.stamped_at {
+    if reading_at(scene, commit.announced.node, before).earliest > commit.timestamp { return false }
+    before -= before % sync_period + 1  // A clock is furthest on just before it's set.
+  }
+
+  true
+}
+
+fn entries_of(scene: Scenario, seed: Int) -> List<Entry> {
+  var entries = List<Entry>()
+  run(scene, seed, entry => entries.push(entry))
+  entries
+}
+
 test "a steady coordinator announces within 1us of its clock allowing it, whatever came before" (
   seed: Int,
   clocks: [(Drift, Bool); 2],
 ) {
   scene = with_any_clocks(seed, clocks)
-  var stamped_at = Map<ChangeId, Micros>()
-  run(scene, seed, entry => {
-    if entry.what is :told(:stamped(id, _)) { stamped_at[id] = entry.time }
-    :told(:finished(id, :committed(timestamp))) = entry.what else return
-    expect timestamp < entry.reading.earliest
-    if not is_steady(scene, entry.node, stamped_at[id], entry.time) { return }
-
-    var before = entry.time - 2
-    while before >= stamped_at[id] {
-      expect reading_at(scene, entry.node, before).earliest <= timestamp
-      before -= before % sync_period + 1
+  for commit in commits_in(entries_of(scene, seed)) {
+    if is_steady(scene, commit.announced.node, commit.stamped_at, commit.announced.time) {
+      expect is_prompt(scene, commit)
     }
-  })
+  }
+}
+
+// `is_steady` excuses a clock at the very edge of its bounds. Here no commit is excused.
+test "a clock with just enough doubt stays in bounds, and announces every commit within 1us" (
+  seed: Int,
+  drifts: [Drift; 2],
+) {
+  var scene = around_settings(seed)
+  scene.events.retain(line => line.1 is not :jump(_, _) | :crash(_, _))
+  for node, drift in drifts {
+    scene.shards[node].clock.drift = drift
+    widen_doubt(edit scene.shards[node].clock)
+  }
+
+  entries = entries_of(scene, seed)
+  expect entries.all(entry => entry.reading.contains(entry.time))
+  for commit in commits_in(entries) { expect is_prompt(scene, commit) }
 }
 
 test "a bystander that reads its bad clock alters no step on any other node" (
