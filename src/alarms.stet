@@ -3,7 +3,7 @@
 // A timer that only measures a pause fires when that's over. One that waits for the clock to say
 // something is an alarm, and has to go by each new setting. But every setting leaves a clock off by
 // the same amount, so however many a wait outlasts, the node only needs to hear of the last.
-import ./drift { DriftingClock, last_setting, next_setting, sync_period }
+import ./drift { DriftingClock, last_setting, next_setting, setting_period }
 import ./protocol { Timer }
 import ./timing { Edge, Micros, Reading }
 
@@ -108,7 +108,7 @@ fn due_once_set(clock: DriftingClock, edge: Edge, now: Micros, delay: Micros) ->
 
   // A node that looked at any setting, and waited for what was then left, would end there too.
   claim every setting: Micros {
-    if setting >= 0 and setting % sync_period == 0 and clock.reading(setting) returns later {
+    if setting >= 0 and setting % setting_period == 0 and clock.reading(setting) returns later {
       setting + clock.reading(now).at(edge) + delay - later.at(edge)
         == result - clock.jump_error(setting)
     }

@@ -24,7 +24,7 @@ pub fn breaches(rule: Rule, scenario: Scenario, record: Record) -> List<Text> {
     :above_proposals => below_proposals(scenario, record)
     :hidden => seen_early(scenario, record)
     :all_or_nothing => half_made(scenario, record)
-    :final_reads => stale_reads(scenario, record)
+    :final_reads => wrong_tariffs(scenario, record)
     :same_amount => changed_amounts(scenario, record)
   }
 }
@@ -103,7 +103,7 @@ fn half_made(scenario: Scenario, record: Record) -> List<Text> {
   found
 }
 
-fn stale_reads(scenario: Scenario, record: Record) -> List<Text> {
+fn wrong_tariffs(scenario: Scenario, record: Record) -> List<Text> {
   timelines = final_timelines(scenario, record)
   var found = List<Text>()
   for id, pricing in scenario.pricings {

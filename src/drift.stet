@@ -1,11 +1,11 @@
 // A simulated clock. It's set at regular times, and between them it drifts and its doubt grows.
 import ./timing { Micros, Reading, millisecond, second }
 
-pub const sync_period = 10 * second
+pub const setting_period = 10 * second
 
 // A setting in this very microsecond is the last one, and not the next.
-pub fn last_setting(now: Micros) -> Micros { now - now.floor_mod(sync_period) }
-pub fn next_setting(now: Micros) -> Micros { last_setting(now) + sync_period }
+pub fn last_setting(now: Micros) -> Micros { now - now.floor_mod(setting_period) }
+pub fn next_setting(now: Micros) -> Micros { last_setting(now) + setting_period }
 
 // The fastest drift that a clock's bounds allow for, in parts per million.
 pub const allowed_drift = 500
@@ -34,9 +34,9 @@ pub fn DriftingClock.reading(self, now: Micros) -> Reading {
     result.contains(now)
   }
 
-  since_sync = now % sync_period
-  shown = now + @offset + since_sync * @drift / million + @jump_error(now)
-  doubt = @doubt + (since_sync * allowed_drift).ceil_div(million)
+  since_setting = now % setting_period
+  shown = now + @offset + since_setting * @drift / million + @jump_error(now)
+  doubt = @doubt + (since_setting * allowed_drift).ceil_div(million)
   Reading { earliest: shown - doubt, latest: shown + doubt }
 }
 
@@ -46,7 +46,9 @@ pub fn DriftingClock.range_when_set(self) -> Reading {
 }
 
 // How much the earliest time gains on the true time between two settings.
-pub fn DriftingClock.gain(self) -> Micros { max(0, @drift - allowed_drift) * sync_period / million }
+pub fn DriftingClock.gain(self) -> Micros {
+  max(0, @drift - allowed_drift) * setting_period / million
+}
 
 // When the earliest time will first be as late as `goal`, or none if the clock is set before that.
 pub fn DriftingClock.reaches(self, goal: Micros, now: Micros) -> Micros? {

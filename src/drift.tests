@@ -16,8 +16,8 @@ test "jumps add up, and last until the clock is set" {
   clock.jump(0, -50)
   clock.jump(0, -20)
   expect clock.reading(0).latest == -70
-  expect clock.reading(sync_period).latest == sync_period
+  expect clock.reading(setting_period).latest == setting_period
 
-  clock.jump(sync_period, 5)
-  expect clock.reading(sync_period).latest == sync_period + 5
+  clock.jump(setting_period, 5)
+  expect clock.reading(setting_period).latest == setting_period + 5
 }

@@ -32,7 +32,7 @@ test "with good clocks every rule holds" (
 ) {
   var scene = invented(seed, shards, false, each(false, true))
   (scene.network.repeat, scene.network.jitter) = (repeat, jitter)
-  scene.network.loss = loss / 2  // test/limits.sh tries the worst network, which takes longer.
+  scene.network.loss = loss / 2  // test/large.sh tries the worst network, which takes longer.
   expect broken_rules(scene, Record.of_run(scene, seed)) == []
 }
 

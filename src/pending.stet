@@ -1,10 +1,10 @@
 // A shard's undecided changes, by the items that they write, so that a read needn't look at the
 // rest.
 import ./change { ChangeId, Writes }
-import ./proposals { Proposals, Proposed }
+import ./pending_tree { PendingTree, Proposed }
 import ./timing { Micros }
 
-pub type Pending { by_item: Map<Text, Proposals> = Map() }
+pub type Pending { by_item: Map<Text, PendingTree> = Map() }
   claim every _, changes in @by_item { changes.is_valid() }
 
 pub fn Pending.new() -> Pending {

@@ -2,7 +2,7 @@
 import ./change { ChangeId, Outcome, Share, Target, Writes }
 import ./history { History, Version }
 import ./pending { Pending }
-import ./proposals { Proposed }
+import ./pending_tree { Proposed }
 import ./timing { Micros, Reading }
 
 // A change that this shard has voted for, and whose outcome it hasn't heard.

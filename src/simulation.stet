@@ -35,7 +35,7 @@ type Task =
   | restart(NodeId, crashes: Int)
   | set_clock(NodeId)
 
-data Scheduled { time: Micros, order: Int, task: Task }
+data Appointment { time: Micros, order: Int, task: Task }
 
 type Machine {
   clock: AlarmClock,
@@ -50,8 +50,8 @@ type Simulation {
   machines: List<Machine>,
   network: Network,
   rng: random.Rng,
-  agenda: Heap<Scheduled> = Heap(),
-  scheduled_count: Int = 0,
+  agenda: Heap<Appointment> = Heap(),
+  last_order: Int = 0,
   settings: Set<(NodeId, Micros)> = Set(),  // Those on the agenda. The rest change nothing.
   entries: List<Entry> = [],
 }
@@ -65,7 +65,7 @@ pub fn run<E>(scenario: Scenario, seed: Int, observe: fn(Entry) fails E) {
     rng: random.new(seed),
   }
 
-  for number, (time, _) in scenario.events { simulation.schedule(time, :play(number)) }
+  for number, (time, _) in scenario.events { simulation.book(time, :play(number)) }
   while simulation.agenda.pop(is_sooner) is some(next) {
     simulation.cluster.advance_to(next.time)
     simulation.perform(next.task, scenario)
@@ -74,16 +74,16 @@ pub fn run<E>(scenario: Scenario, seed: Int, observe: fn(Entry) fails E) {
   }
 }
 
-fn is_sooner(a: Scheduled, b: Scheduled) -> Bool { (a.time, a.order) < (b.time, b.order) }
+fn is_sooner(a: Appointment, b: Appointment) -> Bool { (a.time, a.order) < (b.time, b.order) }
 
-fn Simulation.schedule(edit self, delay: Micros, take task: Task) {
+fn Simulation.book(edit self, delay: Micros, take task: Task) {
   order = @next_order()
-  @agenda.push(Scheduled { time: @cluster.now + delay, order, task }, is_sooner)
+  @agenda.push(Appointment { time: @cluster.now + delay, order, task }, is_sooner)
 }
 
 fn Simulation.next_order(edit self) -> Int {
-  @scheduled_count += 1
-  @scheduled_count
+  @last_order += 1
+  @last_order
 }
 
 fn Simulation.perform(edit self, task: Task, scenario: Scenario) {
@@ -130,7 +130,7 @@ fn Simulation.crash(edit self, node: NodeId, length: Micros) {
   @machines[node].down_until = until
   @machines[node].crashes += 1
   @machines[node].clock.drop_alarms()
-  @schedule(until - @cluster.now, :restart(node, @machines[node].crashes))
+  @book(until - @cluster.now, :restart(node, @machines[node].crashes))
   @note(node, :crashed)
 }
 
@@ -179,7 +179,7 @@ fn Simulation.follow(edit self, node: NodeId, take effects: Effects) {
   for id in effects.sent {
     packet = @cluster.in_flight[id]
     if packet.to == node {
-      @schedule(0, :arrive(id, false))
+      @book(0, :arrive(id, false))
     } else if @is_cut_off(packet) or @happens(@network.loss) {
       @lose(id, packet)
     } else {
@@ -192,10 +192,10 @@ fn Simulation.run_errand(edit self, node: NodeId, take errand: Errand) {
   match take errand {
     :fire(timer, time, order) => {
       task = Task.fire(node, @machines[node].crashes, timer)
-      @agenda.push(Scheduled { time, order, task }, is_sooner)
+      @agenda.push(Appointment { time, order, task }, is_sooner)
     }
     :set_clock(time) => if @settings.add((node, time)) {
-      @schedule(time - @cluster.now, :set_clock(node))
+      @book(time - @cluster.now, :set_clock(node))
     }
     :tell_node(timer) => @prompt(node, :clock_set(timer))
   }
@@ -203,7 +203,7 @@ fn Simulation.run_errand(edit self, node: NodeId, take errand: Errand) {
 
 fn Simulation.transmit(edit self, id: PacketId, is_repeat: Bool) {
   delay = @network.delay + @rng.between(0, @network.jitter)
-  @schedule(delay, :arrive(id, is_repeat))
+  @book(delay, :arrive(id, is_repeat))
 }
 
 fn Simulation.lose(edit self, id: PacketId, packet: Packet) {

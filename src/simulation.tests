@@ -1,5 +1,5 @@
 // A run's rules would also hold if its faults never happened, so these tests see that they do.
-import ./drift { Drift, DriftingClock, allowed_drift, sync_period }
+import ./drift { Drift, DriftingClock, allowed_drift, setting_period }
 import ./parser
 import ./scenario { ShardSetup }
 
@@ -115,13 +115,13 @@ test "a long wait hears only of its last setting, and of that only if it moves t
 
 test "a setting leaves alone a read that a repeat has already got past the clock" {
   held = calls(1, "b") + "at 0s jump a by -1h\n"
-  expect settings_seen(held) == [sync_period]
+  expect settings_seen(held) == [setting_period]
   expect settings_seen(held + "at 2s jump a by 1h") == []
 }
 
 // The rest are about waits on a clock. Their lengths go from nothing to several settings.
 fn any_length(edit rng: random.Rng) -> Micros {
-  rng.between(0, [0, 3, 20_000, 3 * sync_period][rng.below(4)])
+  rng.between(0, [0, 3, 20_000, 3 * setting_period][rng.below(4)])
 }
 
 fn any_shift(edit rng: random.Rng) -> Micros { any_length(edit rng) * [-1, 1][rng.below(2)] }
@@ -145,7 +145,7 @@ fn around_settings(seed: Int) -> Scenario {
       else => "call c{i} via {node}: plan basic seconds 1"
     }
 
-    text += "at {rng.between(3, 6) * sync_period + any_shift(edit rng)}us {event}\n"
+    text += "at {rng.between(3, 6) * setting_period + any_shift(edit rng)}us {event}\n"
   }
 
   parser.parse(text)
@@ -167,7 +167,7 @@ fn end_of_wait(scene: Scenario, start: Entry, left: fn(Reading) -> Micros) -> Mi
   loop {
     rest = left(reading_at(scene, start.node, time))
     if rest <= 0 { return time }
-    time += min(rest, sync_period - time % sync_period)
+    time += min(rest, setting_period - time % setting_period)
   }
 }
 
@@ -219,7 +219,7 @@ test "no read is held by the clock longer than by a node that looked at every se
 
 // Just enough doubt to keep a clock within its bounds between jumps, however it drifts.
 fn widen_doubt(edit clock: DriftingClock) {
-  clock.doubt += clock.offset.abs() + clock.drift.abs() * sync_period / 1_000_000
+  clock.doubt += clock.offset.abs() + clock.drift.abs() * setting_period / 1_000_000
 }
 
 // Clocks jump, and drift by any amount. Only some have the doubt to stay in bounds between jumps.
@@ -247,8 +247,8 @@ fn is_steady(scene: Scenario, node: NodeId, start: Micros, end: Micros) -> Bool 
 
   // A clock is furthest off at one end of a stretch between settings, give or take its rounding.
   var times: List<Micros> = [start, end]
-  for period in start / sync_period..end / sync_period {
-    times += [(period + 1) * sync_period - 1, (period + 1) * sync_period]
+  for period in start / setting_period..end / setting_period {
+    times += [(period + 1) * setting_period - 1, (period + 1) * setting_period]
   }
 
   times.all(time => {
@@ -277,7 +277,7 @@ fn is_prompt(scene: Scenario, commit: Commit) -> Bool {
   var before = commit.announced.time - 2
   while before >= commit.stamped_at {
     if reading_at(scene, commit.announced.node, before).earliest > commit.timestamp { return false }
-    before -= before % sync_period + 1  // A clock is furthest on just before it's set.
+    before -= before % setting_period + 1  // A clock is furthest on just before it's set.
   }
 
   true
@@ -326,7 +326,7 @@ test "a bystander that reads its bad clock alters no step on any other node" (
   var scene = with_any_clocks(seed, clocks), alone = List<Entry>(), watched = List<Entry>()
   run(scene, seed, entry => alone.push(entry))
 
-  scene.shards.push(ShardSetup { name: "c", clock: DriftingClock { offset: sync_period } })
+  scene.shards.push(ShardSetup { name: "c", clock: DriftingClock { offset: setting_period } })
   scene.events.push((Int(at) * 250_000, :crash(2, 0)))  // It reads its clock as it restarts.
   run(scene, seed, entry => if entry.node != 2 { watched.push(entry) })
   expect watched == alone

@@ -13,20 +13,20 @@ pub data Proposed {
 
 pub Proposed is Ordered
 
-pub type Proposals = empty | branch(Branch)
+pub type PendingTree = empty | branch(Branch)
 
 pub type Branch {
-  lower: Proposals,
+  lower: PendingTree,
   change: Proposed,
-  higher: Proposals,
+  higher: PendingTree,
   holds_from: Micros,  // The earliest read that any of its changes may alter.
 }
 
-pub spec fn Proposals.has(self, change: Proposed) -> Bool {
+pub spec fn PendingTree.has(self, change: Proposed) -> Bool {
   self is :branch(top) and (top.change == change or top.lower.has(change) or top.higher.has(change))
 }
 
-pub spec fn Proposals.is_valid(self) -> Bool {
+pub spec fn PendingTree.is_valid(self) -> Bool {
   :branch(top) = self else return true
   top.lower.is_valid()
     and top.higher.is_valid()
@@ -39,7 +39,7 @@ pub spec fn Proposals.is_valid(self) -> Bool {
     and top.holds_from == top.lower.sooner_of(top.higher.sooner_of(top.change.holds_from))
 }
 
-pub fn Proposals.lowest_holding(self, timestamp: Micros) -> Proposed? {
+pub fn PendingTree.lowest_holding(self, timestamp: Micros) -> Proposed? {
   proved require @is_valid()
   claim (result is not none) == @holds(timestamp)
   claim if result is some(found) { @has(found) and found.holds_from <= timestamp }
@@ -54,7 +54,7 @@ pub fn Proposals.lowest_holding(self, timestamp: Micros) -> Proposed? {
   if top.change.holds_from <= timestamp { top.change } else { top.higher.lowest_holding(timestamp) }
 }
 
-pub fn Proposals.add(edit self, change: Proposed) {
+pub fn PendingTree.add(edit self, change: Proposed) {
   proved require @is_valid()
   claim @is_valid()
   claim every other: Proposed { @has(other) == ((old self).has(other) or other == change) }
@@ -63,7 +63,7 @@ pub fn Proposals.add(edit self, change: Proposed) {
   self = merge(merge(lower, join(:empty, change, :empty)), higher)
 }
 
-pub fn Proposals.remove(edit self, change: Proposed) {
+pub fn PendingTree.remove(edit self, change: Proposed) {
   proved require @is_valid()
   claim @is_valid()
   claim every other: Proposed { @has(other) == ((old self).has(other) and other != change) }
@@ -72,11 +72,11 @@ pub fn Proposals.remove(edit self, change: Proposed) {
   self = merge(lower, higher)
 }
 
-fn Proposals.holds(self, timestamp: Micros) -> Bool {
+fn PendingTree.holds(self, timestamp: Micros) -> Bool {
   self is :branch(top) and top.holds_from <= timestamp
 }
 
-proof fn none_holds_sooner(all: Proposals) {
+proof fn none_holds_sooner(all: PendingTree) {
   require all.is_valid()
 
   claim every change: Proposed {
@@ -89,17 +89,17 @@ proof fn none_holds_sooner(all: Proposals) {
   }
 }
 
-fn Proposals.sooner_of(self, time: Micros) -> Micros {
+fn PendingTree.sooner_of(self, time: Micros) -> Micros {
   if self is :branch(top) { min(top.holds_from, time) } else { time }
 }
 
-fn join(take lower: Proposals, change: Proposed, take higher: Proposals) -> Proposals {
+fn join(take lower: PendingTree, change: Proposed, take higher: PendingTree) -> PendingTree {
   holds_from = lower.sooner_of(higher.sooner_of(change.holds_from))
   :branch(Branch { lower, change, higher, holds_from })
 }
 
 // Returns the changes below the key, and those above it.
-fn split(take all: Proposals, key: Proposed) -> (Proposals, Proposals) {
+fn split(take all: PendingTree, key: Proposed) -> (PendingTree, PendingTree) {
   proved require all.is_valid()
   claim result.0.is_valid() and result.1.is_valid()
   claim every other: Proposed {
@@ -123,7 +123,7 @@ fn split(take all: Proposals, key: Proposed) -> (Proposals, Proposals) {
   }
 }
 
-fn merge(take low: Proposals, take high: Proposals) -> Proposals {
+fn merge(take low: PendingTree, take high: PendingTree) -> PendingTree {
   proved require low.is_valid() and high.is_valid()
   proved require every a: Proposed {
     every b: Proposed {
@@ -146,6 +146,6 @@ fn merge(take low: Proposals, take high: Proposals) -> Proposals {
 }
 
 // An empty tree outranks any other, so that merging with it ends at once.
-fn Proposals.rank(self) -> u64 {
+fn PendingTree.rank(self) -> u64 {
   if self is :branch(top) { splitmix.mix(u64(top.change.id.number)) } else { u64.max_value() }
 }

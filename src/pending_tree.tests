@@ -6,7 +6,7 @@ fn proposed(number: Size, proposal: Micros, holds_from: Micros) -> Proposed {
 }
 
 test "it finds what looking at every change would" (edits: List<Edit>) {
-  var tree = Proposals.empty, plain = List<Proposed>()
+  var tree = PendingTree.empty, plain = List<Proposed>()
   for step in edits {
     change = proposed(step.number, step.proposal, step.holds_from)
     if step.is_removal {
@@ -23,12 +23,12 @@ test "it finds what looking at every change would" (edits: List<Edit>) {
   }
 }
 
-fn Proposals.depth(self) -> Int {
+fn PendingTree.depth(self) -> Int {
   if self is :branch(top) { 1 + max(top.lower.depth(), top.higher.depth()) } else { 0 }
 }
 
 test "changes that come in order leave it shallow" {
-  var tree = Proposals.empty
+  var tree = PendingTree.empty
   for number in 0..2000 { tree.add(proposed(number, number, number)) }
   expect tree.depth() < 40
 }
