@@ -3,6 +3,7 @@ import ./audit { Rule }
 import ./bill { Call }
 import ./change { Change, Limit }
 import ./fate { fates }
+import ./helpers { entries_of }
 import ./parser
 import ./record { Record }
 import ./report { Report }
@@ -156,8 +157,7 @@ test "the trace has the step that sent each message, and each that set a commit 
   set_time_limit(120s)
   var scene = invented(seed, shards, bad_clocks, each(false, true))
   (scene.network.repeat, scene.network.jitter) = (0, 0)  // So an arrival says when it was sent.
-  var entries = List<simulation.Entry>()
-  simulation.run(scene, seed, entry => entries.push(entry))
+  entries = entries_of(scene, seed)
 
   var steps = Set<(Int, Int)>(), stamped_at = Map<Int, Int>()
   for at, entry in entries {
@@ -240,12 +240,6 @@ fn invented_with_limits(seed: Int, shards: FewShards, bad_clocks: Bool) -> Scena
   }
 
   scene
-}
-
-fn entries_of(scene: Scenario, seed: Int) -> List<simulation.Entry> {
-  var entries = List<simulation.Entry>()
-  simulation.run(scene, seed, entry => entries.push(entry))
-  entries
 }
 
 fn line_time(scene: Scenario, number: Size) -> Int {

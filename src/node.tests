@@ -1,13 +1,12 @@
 import ./change { Share }
 import ./history { Version }
 import ./tariff { Definition, Item }
+import ./timing { around }
 
 const first = ChangeId { number: 1, coordinator: 1 }
 const second = ChangeId { number: 2, coordinator: 1 }
 const query = Query { pricing: 0, item: Item { shard: 0, name: "local" }, timestamp: 200 }
 const version = Version { timestamp: 110, change: first, definition: :price(10) }
-
-fn around(time: Int) -> Reading { Reading { earliest: time - 5, latest: time + 5 } }
 
 fn prepared_for(changes: [ChangeId]) -> Node {
   var node = Node()

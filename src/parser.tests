@@ -1,11 +1,10 @@
 import ./drift { DriftingClock }
+import ./helpers { two_shards }
 import ./scenario { Network }
-
-const shards = "shard a holds plans basic\nshard b holds prices local\n"
 
 test "every kind of line" {
   parsed = parse(
-    shards + """
+    two_shards + """
       clock b drift -200 doubt 7ms offset -1.5ms  # in any order
       network delay 2ms jitter 3ms loss 10 repeat 5
 
@@ -41,11 +40,11 @@ test "every kind of line" {
 }
 
 test "a mistake has its line number" {
-  expect parse(shards + "\nhello") fails BadLine { number: 4, .. }
+  expect parse(two_shards + "\nhello") fails BadLine { number: 4, .. }
 }
 
 fn complaint(lines: Str) -> Text {
-  _ = parse(shards + lines) catch bad { return bad.message }
+  _ = parse(two_shards + lines) catch bad { return bad.message }
   "accepted"
 }
 
@@ -105,7 +104,7 @@ test "a clock's bounds aren't rounded to other ones" {
 }
 
 test "a change can be scheduled for its line's time, and not a microsecond sooner" {
-  parsed = parse(shards + "at 1s change x via a from 1s: local rate 1")
+  parsed = parse(two_shards + "at 1s change x via a from 1s: local rate 1")
   expect parsed.changes[0].change.kind == :scheduled(1_000_000)
   expect complaint("at 1s change x via a from 999999us: local rate 1")
     == "'x' can't be scheduled for before its line's time"
@@ -114,7 +113,7 @@ test "a change can be scheduled for its line's time, and not a microsecond soone
 const rise = "at 1s change rise via a from 9s: local rate 1; basic price local\n"
 
 test "a withdrawal has its change's shards, and may come first in time" {
-  parsed = parse(shards + rise + "at 0s withdraw rise as undo via b")
+  parsed = parse(two_shards + rise + "at 0s withdraw rise as undo via b")
   expect parsed.events[1] == (0, :change(1))
   expect parsed.changes[1].change == Change {
     id: ChangeId { number: 1, coordinator: 1 },
@@ -169,7 +168,7 @@ test "a change's limit comes once, after any `from`" {
 
 test "a withdrawal has its own limit, or none" {
   parsed = parse(
-    shards + """
+    two_shards + """
       at 1s change rise via a from 9s within 1ms: local rate 1
       at 2s withdraw rise as undo via a within 2ms
       at 2s withdraw rise as again via a

@@ -1,94 +1,89 @@
 import random
-import ./parser
+import ./helpers { any_length, cents, record_of, up_to_an_hour }
 
 // The clocks are set at 10s, so their doubt is then 4ms, and grows by 1us every 2ms. Left alone,
 // `rise` is prepared at 10.001s, stamped at 10.002s and finished just after 10.009s.
-const opening = """
-  shard plans holds plans basic
-  shard rates holds prices local
-  shard billing holds prices
-  at 0s change launch via plans: basic price local; local rate 10
-  at 10s change rise via plans: local rate 20
-  at 10.006s call ann via billing: plan basic seconds 60
-
-  """
-
-fn played(lines: Str) -> Record { Record.of_run(parser.parse(opening + lines), 1) }
-fn Record.cents(self, pricing: Int) -> Int? { (try @pricings[pricing].bill).cents() }
+fn rise_with(faults: Str) -> Record {
+  record_of("""
+    at 10s change rise via a: local rate 20
+    at 10.006s call ann via d: plan basic seconds 60
+    {faults}
+    """)
+}
 
 test "a call during a commit wait is held, and gets the new price" {
-  record = played("")
+  record = rise_with("")
   rise = record.changes[1]
   expect rise.timestamp() == 10_005_001 and rise.stamped_at == 10_002_000
   expect rise.finished_at == 10_009_007
-  expect record.pricings[0].priced_at == 10_011_007 and record.cents(0) == 20
+  expect record.pricings[0].priced_at == 10_011_007 and cents(record, 0) == 20
 }
 
 test "a coordinator that crashes while it waits commits when it's back, and reads wait for it" {
-  record = played("at 10.008s crash plans for 2s")
+  record = rise_with("at 10.008s crash a for 2s")
   expect record.changes[1].timestamp() == 10_005_001
   expect record.changes[1].finished_at == 12_008_000
-  expect record.pricings[0].priced_at == 12_010_000 and record.cents(0) == 20
+  expect record.pricings[0].priced_at == 12_010_000 and cents(record, 0) == 20
 }
 
 test "a coordinator that crashes before the votes are in aborts" {
-  record = played("at 10.0015s crash plans for 2s")
-  expect record.changes[1].outcome == :aborted and record.cents(0) == 10
+  record = rise_with("at 10.0015s crash a for 2s")
+  expect record.changes[1].outcome == :aborted and cents(record, 0) == 10
 }
 
 test "a participant that crashes after its vote still gets the commit" {
-  record = played("at 10.003s crash rates for 1s")
+  record = rise_with("at 10.003s crash b for 1s")
   expect record.changes[1].applied[1] == (11_560_007, :committed(10_005_001))
-  expect record.cents(0) == 20
+  expect cents(record, 0) == 20
 }
 
 test "a change gives up on a shard that it can't reach" {
-  record = played("at 9s isolate rates for 1m")
+  record = rise_with("at 9s isolate b for 1m")
   expect record.changes[1].outcome == :aborted and record.changes[1].finished_at == 13_150_000
-  expect record.cents(0) == 10
+  expect cents(record, 0) == 10
 }
 
 test "a request waits for its node, through crashes that overlap" {
-  record = played("at 9s crash plans for 3s\nat 9.5s crash plans for 1s")
-  expect record.changes[1].begun_at == 12_000_000 and record.cents(0) == 10
+  record = rise_with("at 9s crash a for 3s\nat 9.5s crash a for 1s")
+  expect record.changes[1].begun_at == 12_000_000 and cents(record, 0) == 10
 }
 
 test "a crash and a clock that falls back don't reprice a call" {
-  record = played("""
-    at 15s call bob via billing: plan basic seconds 60
-    at 16s crash rates for 1ms
-    at 16s jump rates by -5s
-    at 17s change cut via rates: local rate 1
-    at 40s reprice bob via plans
+  record = rise_with("""
+    at 15s call bob via d: plan basic seconds 60
+    at 16s crash b for 1ms
+    at 16s jump b by -5s
+    at 17s change cut via b: local rate 1
+    at 40s reprice bob via a
     """)
 
   expect record.changes[2].timestamp() == 15_000_001
-  expect record.cents(1) == 20 and record.cents(2) == 20
+  expect cents(record, 1) == 20 and cents(record, 2) == 20
   expect record.out_of_bounds.keys() == [1]
 }
 
 test "a clock that falls back doesn't hold a call that was already priced" {
-  record = played("at 11s jump plans by -1h\nat 12s reprice ann via billing")
+  record = rise_with("at 11s jump a by -1h\nat 12s reprice ann via d")
   expect record.pricings[1].holds.is_empty() and record.pricings[1].priced_at == 12_004_000
 }
 
-test "nor does it hold a repeat of a query that was answered at once" {
-  record = played("""
+test "a clock that falls back doesn't hold a repeat of a query that was answered at once" {
+  record = rise_with("""
     network delay 30ms
-    at 15s call bob via billing: plan basic seconds 60
-    at 15.07s jump plans by -1s
+    at 15s call bob via d: plan basic seconds 60
+    at 15.07s jump a by -1s
     """)
 
   expect record.pricings[1].priced_at == 15_120_000 and record.pricings[1].holds.is_empty()
 }
 
-// The clock on `plans` is out of its bounds from 18s until it's set at 20s. Its timer fires just
+// The clock on `a` is out of its bounds from 18s until it's set at 20s. Its timer fires just
 // before that, and it then has to wait for the setting.
 test "a bad clock that only draws out a commit wait is seen" {
-  record = played("""
-    clock plans drift -1000
-    clock rates doubt 2087ms
-    at 17.891s change cut via plans: local rate 1
+  record = rise_with("""
+    clock a drift -1000
+    clock b doubt 2087ms
+    at 17.891s change cut via a: local rate 1
     """)
 
   expect record.changes[2].finished_at == 20_000_000
@@ -96,170 +91,153 @@ test "a bad clock that only draws out a commit wait is seen" {
 }
 
 test "a call is held by the first change in its way, and by the one that lets it go" {
-  record = played("""
-    at 10.0001s change second via plans: local rate 30
-    at 10.0002s change third via plans: local rate 40
+  record = rise_with("""
+    at 10.0001s change second via a: local rate 30
+    at 10.0002s change third via a: local rate 40
     """)
 
   holds = record.pricings[0].holds.keys()
   expect holds is [:undecided(first), :undecided(last)] and (first.number, last.number) == (1, 3)
-  expect record.cents(0) == 40
-}
-
-// Clocks are set every 10s, and these runs have a wait under way then.
-fn across_a_setting(lines: Str) -> Record {
-  launched = """
-    shard p holds plans basic
-    shard h holds prices local
-    shard c holds prices spare
-    at 0s change launch via p: basic price local; local rate 10
-    """
-
-  Record.of_run(parser.parse("{launched}\n{lines}"), 1)
+  expect cents(record, 0) == 40
 }
 
 test "a commit wait ends when a clock that fell back is set, after that microsecond's lines" {
   (line, finished) = each(
     ("", 10_000_000),
-    ("at 10s jump c by -1h", 20_000_000),
-    ("at 10s crash c for 2s", 12_000_000),
-    ("at 9s crash c for 1s", 10_000_000),
-    ("at 3s crash c for 1s", 10_000_000),
-    ("at 3s jump c by 1h", 10_000_000),  // A node isn't told of a jump.
+    ("at 10s jump d by -1h", 20_000_000),
+    ("at 10s crash d for 2s", 12_000_000),
+    ("at 9s crash d for 1s", 10_000_000),
+    ("at 3s crash d for 1s", 10_000_000),
+    ("at 3s jump d by 1h", 10_000_000),  // A node isn't told of a jump.
   )
 
-  record = across_a_setting("""
-    at 1s change rise via c: local rate 12
-    at 1003ms jump c by -1h
-    at 2s call ann via p: plan basic seconds 60
-    at 20s reprice ann via p
+  record = record_of("""
+    at 1s change rise via d: local rate 12
+    at 1003ms jump d by -1h
+    at 2s call ann via a: plan basic seconds 60
+    at 20s reprice ann via a
     {line}
     """)
 
   expect record.changes[1].timestamp() == 1_005_501 and record.changes[1].finished_at == finished
   expect record.pricings[0].priced_at == finished + 2000
-  expect record.cents(0) == 12 and record.cents(1) == 12
+  expect cents(record, 0) == 12 and cents(record, 1) == 12
 }
 
 test "a good clock has less doubt once it's set, even on a node that's cut off" {
-  line = each("", "at 9s isolate h for 2s")
-  record = across_a_setting("at 9999ms change rise via h: local rate 12\n{line}")
+  line = each("", "at 9s isolate b for 2s")
+  record = record_of("at 9999ms change rise via b: local rate 12\n{line}")
   expect record.changes[1].finished_at == 10_012_008
 }
 
 test "a setting that puts the clock back draws out a commit wait" {
-  record = across_a_setting("at 9s jump c by 2s\nat 9999ms change ahead via c: spare rate 1")
+  record = record_of("at 9s jump d by 2s\nat 9999ms change ahead via d: spare rate 1")
   expect record.changes[1].timestamp() == 12_008_000 and record.changes[1].finished_at == 12_013_008
 }
 
 test "a wait that one setting drew out ends at the next, though its first timer was right" {
-  record = across_a_setting("""
-    clock c doubt 6s
-    at 0s change slow via c: spare rate 1
-    at 10s jump c by -1h
+  record = record_of("""
+    clock d doubt 6s
+    at 0s change slow via d: spare rate 1
+    at 10s jump d by -1h
     """)
 
   expect record.changes[1].finished_at == 20_000_000
 }
 
 test "a wait of two years ends just before, at or just after its last setting" {
-  lines = List.filled_by(12, i => "at {9988 + i}ms change y{i} via c: spare rate {i}\n")
-  record = across_a_setting("clock c doubt 365d\n" + lines.join(""))
+  lines = List.filled_by(12, i => "at {9988 + i}ms change y{i} via d: spare rate {i}\n")
+  record = record_of("clock d doubt 365d\n" + lines.join(""))
   expect record.changes[1..].map(change => change.finished_at - 63_072_010_000_000)
     == [-2006, -1004, -4, 0, 0, 0, 0, 0, 1000, 2002, 3002, 4004]
 }
 
-const held_by_the_clock = "at 1s jump h by -1h\nat 2s call ann via p: plan basic seconds 60"
+const held_by_the_clock = "at 1s jump b by -1h\nat 2s call ann via a: plan basic seconds 60"
 
 test "a read that's held by the clock is served when the clock is set" {
-  record = across_a_setting(held_by_the_clock)
+  record = record_of(held_by_the_clock)
   expect record.pricings[0].holds.keys() == [:too_early]
-  expect record.pricings[0].priced_at == 10_001_000 and record.cents(0) == 10
+  expect record.pricings[0].priced_at == 10_001_000 and cents(record, 0) == 10
 }
 
 test "an undecided change can still hold that read" {
-  record = across_a_setting("""
-    at 900ms change rise via c: local rate 12
-    at 903ms crash c for 11s
+  record = record_of("""
+    at 900ms change rise via d: local rate 12
+    at 903ms crash d for 11s
     {held_by_the_clock}
     """)
 
   expect record.pricings[0].holds.keys() is [:too_early, :undecided(_)]
-  expect record.pricings[0].priced_at == 11_905_000 and record.cents(0) == 12
+  expect record.pricings[0].priced_at == 11_905_000 and cents(record, 0) == 12
 }
 
 // The clock says that the timestamp has passed well before a timer of the wait's length would fire.
 test "a commit wait keeps up with a fast clock that's within its bounds" {
-  record = across_a_setting("clock c doubt 2s drift 100000\nat 1s change x via c: spare rate 1")
+  record = record_of("clock d doubt 2s drift 100000\nat 1s change x via d: spare rate 1")
   expect record.out_of_bounds.is_empty() and record.changes[1].finished_at == 4_638_929
 }
 
 test "a fast clock that's out of its bounds doesn't hurry a commit wait" {
-  record = across_a_setting("clock c drift 100000\nat 1s change x via c: spare rate 1")
-  expect record.out_of_bounds.has(2) and record.changes[1].finished_at == 1_009_001
+  record = record_of("clock d drift 100000\nat 1s change x via d: spare rate 1")
+  expect record.out_of_bounds.has(3) and record.changes[1].finished_at == 1_009_001
 }
 
 // Its vote arrives at 1.002s, and its commit wait ends at 1.010008s.
 test "a limit that falls in the commit wait neither cuts it short nor aborts the change" {
   limit = each("2001us", "5ms", "10007us", "10008us", "10009us")
-  record = across_a_setting("at 1s change rise via c within {limit}: local rate 12")
+  record = record_of("at 1s change rise via d within {limit}: local rate 12")
   expect record.changes[1].timestamp() == 1_005_501 and record.changes[1].finished_at == 1_010_008
 }
 
 test "a change that has its timestamp commits at a restart after its limit" {
-  record = across_a_setting("""
-    at 1s change rise via c within 200ms: local rate 12
-    at 1003ms crash c for 1s
+  record = record_of("""
+    at 1s change rise via d within 200ms: local rate 12
+    at 1003ms crash d for 1s
     """)
 
   expect record.changes[1].timestamp() == 1_005_501 and record.changes[1].finished_at == 2_003_000
 }
 
 test "a limit is elapsed time, whatever the coordinator's clock says" {
-  line = each("clock c drift 100000", "at 2s jump c by 1h", "at 2s jump c by -1h")
-  record = across_a_setting("""
-    at 1s crash h for 1m
-    at 1s change rise via c within 25s: local rate 12
+  line = each("clock d drift 100000", "at 2s jump d by 1h", "at 2s jump d by -1h")
+  record = record_of("""
+    at 1s crash b for 1m
+    at 1s change rise via d within 25s: local rate 12
     {line}
     """)
 
   expect record.changes[1].outcome == :aborted and record.changes[1].finished_at == 26_000_000
 }
 
-// From microseconds to an hour.
-fn any_length(edit rng: random.Rng) -> Micros {
-  rng.between(1, [3, 200_000, 10_000_000, 3_600_000_000][rng.below(4)])
-}
-
-// A change, a scheduled change or a withdrawal of `promo`, for `c` to coordinate. Each needs a vote
-// from `h`, which takes 2ms.
+// A change, a scheduled change or a withdrawal of `promo`, for `d` to coordinate. Each needs a vote
+// from `b`, which takes 2ms.
 fn any_request(edit rng: random.Rng, name: Str, limit: Micros?) -> Text {
   within = limit.map(length => " within {length}us") else ""
   match rng.below(3) {
-    0 => "change {name} via c{within}: local rate 1; spare rate 1"
-    1 => "change {name} via c from 1d{within}: local rate 1"
-    else => "withdraw promo as {name} via c{within}"
+    0 => "change {name} via d{within}: local rate 1; spare rate 1"
+    1 => "change {name} via d from 1d{within}: local rate 1"
+    else => "withdraw promo as {name} via d{within}"
   }
 }
 
-const promo = "at 1s change promo via p from 1d: local rate 5\n"
+const promo = "at 1s change promo via a from 1d: local rate 5\n"
 
 test "nothing commits that waited its whole limit for its coordinator, and the rest get it all" (
   seed: Int,
 ) {
   back = 7_200_000_000
   var rng = random.new(seed), waits = List<(Micros, Micros)>()
-  var lines = promo + "at {back - 1}us crash c for 1us\nat 2s crash c for {back - 2_000_001}us\n"
-  lines += "at {back}us jump c by {rng.between(-1, 0)}h\n"
+  var lines = promo + "at {back - 1}us crash d for 1us\nat 2s crash d for {back - 2_000_001}us\n"
+  lines += "at {back}us jump d by {rng.between(-1, 0)}h\n"
   for i in 0..20 {
-    own_limit: Micros? = if rng.below(3) == 0 { none } else { any_length(edit rng) }
+    own_limit: Micros? = if rng.below(3) == 0 { none } else { any_length(edit rng, up_to_an_hour) }
     limit = own_limit else 3_150_000
-    waited = [0, limit - 1, limit, limit + 1, any_length(edit rng)][rng.below(5)]
+    waited = [0, limit - 1, limit, limit + 1, any_length(edit rng, up_to_an_hour)][rng.below(5)]
     lines += "at {back - waited}us {any_request(edit rng, "x{i}", own_limit)}\n"
     waits.push((waited, limit))
   }
 
-  for i, change in across_a_setting(lines).changes[2..] {
+  for i, change in record_of(lines).changes[2..] {
     (waited, limit) = waits[i]
     expect change.begun_at == back and change.outcome == change.applied[1].1
     if waited >= limit {
@@ -277,11 +255,11 @@ test "a shard that's back with time to spare gets to vote before half of that is
   seed: Int,
 ) {
   var rng = random.new(seed)
-  spare = 52_000 + any_length(edit rng)
-  outage = any_length(edit rng)
+  spare = 52_000 + any_length(edit rng, up_to_an_hour)
+  outage = any_length(edit rng, up_to_an_hour)
   fault = ["crash", "isolate"][rng.below(2)]
   request = any_request(edit rng, "x", outage + spare)
-  change = across_a_setting("{promo}at 2s {fault} h for {outage}us\nat 2s {request}").changes[2]
+  change = record_of("{promo}at 2s {fault} b for {outage}us\nat 2s {request}").changes[2]
   expect change.timestamp() is not none
   expect change.stamped_at is some(time) and time <= 2_002_000 + outage + max(spare / 2, 50_000)
 }

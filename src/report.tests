@@ -1,47 +1,18 @@
-import ./parser
-
-const opening = """
-  shard p holds plans basic
-  shard h holds prices local
-  shard c holds prices spare
-  at 0s change launch via p: basic price local; local rate 10
-  """
-
-const all_ok = """
-  No clock was seen out of its bounds.
-  ok      a change begun after another finished has a larger timestamp
-  ok      no timestamp is below a participant's proposal
-  ok      no change was seen until its timestamp had passed
-  ok      each change ended the same way on all of its shards
-  ok      each read agrees with the final history
-  ok      each repriced call cost the same
-  """
-
-fn reported(lines: Str, first_lines: Str = opening) -> Report {
-  scenario = parser.parse("{first_lines}\n{lines}")
-  Report(scenario, Record.of_run(scenario, 1))
-}
-
-fn ok_with(tables: Str, warnings: Str = "") -> Report {
-  Report {
-    text: "Times are in milliseconds.\n\n{tables}\n\n{warnings}{all_ok}\n",
-    rules_held: true,
-  }
-}
+import ./helpers { all_ok, ok_with, report_of }
 
 test "a scheduled change finishes at once, and starts on all of its shards at its time" {
-  report = reported("""
-    at 1s change rise via c from 60s: basic price local step 60; local rate 12
-    at 2s call ann via p: plan basic seconds 90
-    at 59999999us call bob via p: plan basic seconds 90
-    at 60s call cy via p: plan basic seconds 90
-    at 70s reprice bob via p
+  report = report_of("""
+    at 1s change rise via d from 60s: basic price local step 60; local rate 12
+    at 2s call ann via a: plan basic seconds 90
+    at 59999999us call bob via a: plan basic seconds 90
+    at 60s call cy via a: plan basic seconds 90
+    at 70s reprice bob via a
     """)
 
   expect report == ok_with("""
     change     begun  timestamp   wait  finished  proposals
-    launch     0.000      5.001  7.007     9.007  h 5.001, p 4.000
-    rise    1000.000   1005.501  8.008  1010.008  h 1005.501, p 1005.501
+    launch     0.000      5.001  7.007     9.007  a 4.000, b 5.001, c 5.001
+    rise    1000.000   1005.501  8.008  1010.008  a 1005.501, b 1005.501
 
     scheduled       from     starts  late by  withdrawn by  too late
     rise       60000.000  60000.000        -  -             -
@@ -55,23 +26,23 @@ test "a scheduled change finishes at once, and starts on all of its shards at it
 }
 
 test "an ordinary change lasts until a scheduled one starts, and the higher timestamp wins a tie" {
-  report = reported("""
-    at 4s change fix via c from 60s: local rate 13
-    at 1s change rise via c from 60s: local rate 12
-    at 2s change promo via c from 40s: local rate 5
-    at 3s change cut via c: local rate 9
-    at 30s call ann via p: plan basic seconds 60
-    at 40s call bob via p: plan basic seconds 60
-    at 60s call cy via p: plan basic seconds 60
+  report = report_of("""
+    at 4s change fix via d from 60s: local rate 13
+    at 1s change rise via d from 60s: local rate 12
+    at 2s change promo via d from 40s: local rate 5
+    at 3s change cut via d: local rate 9
+    at 30s call ann via a: plan basic seconds 60
+    at 40s call bob via a: plan basic seconds 60
+    at 60s call cy via a: plan basic seconds 60
     """)
 
   expect report == ok_with("""
     change     begun  timestamp    wait  finished  proposals
-    launch     0.000      5.001   7.007     9.007  h 5.001, p 4.000
-    fix     4000.000   4007.001  11.009  4013.009  h 4007.001
-    rise    1000.000   1005.501   8.008  1010.008  h 1005.501
-    promo   2000.000   2006.001   9.008  2011.008  h 2006.001
-    cut     3000.000   3006.501  10.009  3012.009  h 3006.501
+    launch     0.000      5.001   7.007     9.007  a 4.000, b 5.001, c 5.001
+    fix     4000.000   4007.001  11.009  4013.009  b 4007.001
+    rise    1000.000   1005.501   8.008  1010.008  b 1005.501
+    promo   2000.000   2006.001   9.008  2011.008  b 2006.001
+    cut     3000.000   3006.501  10.009  3012.009  b 3006.501
 
     scheduled       from     starts  late by  withdrawn by  too late
     fix        60000.000  60000.000        -  -             -
@@ -86,24 +57,24 @@ test "an ordinary change lasts until a scheduled one starts, and the higher time
 }
 
 test "a scheduled change may abort, start late, or be withdrawn before it begins" {
-  report = reported("""
-    at 50s crash c for 15s
-    at 51s change extra via p from 80s: spare rate 5
-    at 55s change rise via c from 60s within 11s: local rate 12
-    at 55s change promo via c from 90s within 11s: local rate 1
-    at 56s withdraw promo as undo via p
-    at 61s call ann via p: plan basic seconds 60
-    at 90s call bob via p: plan basic seconds 60
-    at 91s reprice ann via p
+  report = report_of("""
+    at 50s crash d for 15s
+    at 51s change extra via a from 80s: spare rate 5
+    at 55s change rise via d from 60s within 11s: local rate 12
+    at 55s change promo via d from 90s within 11s: local rate 1
+    at 56s withdraw promo as undo via a
+    at 61s call ann via a: plan basic seconds 60
+    at 90s call bob via a: plan basic seconds 60
+    at 91s reprice ann via a
     """)
 
   expect report == ok_with("""
     change      begun  timestamp    wait   finished  proposals
-    launch      0.000      5.001   7.007      9.007  h 5.001, p 4.000
+    launch      0.000      5.001   7.007      9.007  a 4.000, b 5.001, c 5.001
     extra   51000.000    aborted       -  54150.000  -
-    rise    65000.000  65007.501  12.010  65014.010  h 65007.501
-    promo   65000.000  65007.501  12.010  65014.010  h 65007.501
-    undo    56000.000  56008.001  13.010  56015.010  h 56008.001
+    rise    65000.000  65007.501  12.010  65014.010  b 65007.501
+    promo   65000.000  65007.501  12.010  65014.010  b 65007.501
+    undo    56000.000  56008.001  13.010  56015.010  b 56008.001
 
     scheduled       from     starts   late by  withdrawn by  too late
     extra      80000.000    aborted         -  -             -
@@ -118,21 +89,21 @@ test "a scheduled change may abort, start late, or be withdrawn before it begins
 }
 
 test "a withdrawal stamped at the change's time is in time, and holds a read until it's decided" {
-  report = reported("""
-    at 1s change rise via c from 61s: local rate 12
-    at 60995502us withdraw rise as undo via h
-    at 60999999us call ann via p: plan basic seconds 60
-    at 61s call bob via p: plan basic seconds 60
-    at 62s withdraw rise as again via c
-    at 70s reprice bob via p
+  report = report_of("""
+    at 1s change rise via d from 61s: local rate 12
+    at 60995502us withdraw rise as undo via b
+    at 60999999us call ann via a: plan basic seconds 60
+    at 61s call bob via a: plan basic seconds 60
+    at 62s withdraw rise as again via d
+    at 70s reprice bob via a
     """)
 
   expect report == ok_with("""
     change      begun  timestamp   wait   finished  proposals
-    launch      0.000      5.001  7.007      9.007  h 5.001, p 4.000
-    rise     1000.000   1005.501  8.008   1010.008  h 1005.501
-    undo    60995.502  61000.000  9.002  61004.504  h 61000.000
-    again   62000.000  62006.001  9.008  62011.008  h 62006.001
+    launch      0.000      5.001  7.007      9.007  a 4.000, b 5.001, c 5.001
+    rise     1000.000   1005.501  8.008   1010.008  b 1005.501
+    undo    60995.502  61000.000  9.002  61004.504  b 61000.000
+    again   62000.000  62006.001  9.008  62011.008  b 62006.001
 
     scheduled       from     starts  late by  withdrawn by  too late
     rise       61000.000  withdrawn        -  undo          again
@@ -145,17 +116,17 @@ test "a withdrawal stamped at the change's time is in time, and holds a read unt
 }
 
 test "a withdrawal stamped a microsecond later holds no read, and does nothing" {
-  report = reported("""
-    at 1s change rise via c from 61s: local rate 12
-    at 60995503us withdraw rise as undo via h
-    at 61001ms call ann via p: plan basic seconds 60
+  report = report_of("""
+    at 1s change rise via d from 61s: local rate 12
+    at 60995503us withdraw rise as undo via b
+    at 61001ms call ann via a: plan basic seconds 60
     """)
 
   expect report == ok_with("""
     change      begun  timestamp   wait   finished  proposals
-    launch      0.000      5.001  7.007      9.007  h 5.001, p 4.000
-    rise     1000.000   1005.501  8.008   1010.008  h 1005.501
-    undo    60995.503  61000.001  9.002  61004.505  h 61000.001
+    launch      0.000      5.001  7.007      9.007  a 4.000, b 5.001, c 5.001
+    rise     1000.000   1005.501  8.008   1010.008  b 1005.501
+    undo    60995.503  61000.001  9.002  61004.505  b 61000.001
 
     scheduled       from     starts  late by  withdrawn by  too late
     rise       61000.000  61000.000        -  -             undo
@@ -166,17 +137,17 @@ test "a withdrawal stamped a microsecond later holds no read, and does nothing" 
 }
 
 test "a withdrawal that's too late for one shard is too late for all" {
-  report = reported("""
-    at 1s change rise via c from 61s: basic price local step 60; local rate 12
-    at 60995ms withdraw rise as undo via p
-    at 61s call ann via p: plan basic seconds 90
+  report = report_of("""
+    at 1s change rise via d from 61s: basic price local step 60; local rate 12
+    at 60995ms withdraw rise as undo via a
+    at 61s call ann via a: plan basic seconds 90
     """)
 
   expect report == ok_with("""
     change      begun  timestamp   wait   finished  proposals
-    launch      0.000      5.001  7.007      9.007  h 5.001, p 4.000
-    rise     1000.000   1005.501  8.008   1010.008  h 1005.501, p 1005.501
-    undo    60995.000  61000.498  8.002  61005.002  h 61000.498, p 60999.498
+    launch      0.000      5.001  7.007      9.007  a 4.000, b 5.001, c 5.001
+    rise     1000.000   1005.501  8.008   1010.008  a 1005.501, b 1005.501
+    undo    60995.000  61000.498  8.002  61005.002  a 60999.498, b 61000.498
 
     scheduled       from     starts  late by  withdrawn by  too late
     rise       61000.000  61000.000        -  -             undo
@@ -187,17 +158,17 @@ test "a withdrawal that's too late for one shard is too late for all" {
 }
 
 test "an undecided scheduled change holds only the reads from its time on" {
-  report = reported("""
-    at 1s change rise via c from 60s: local rate 12
-    at 1003ms crash c for 60s
-    at 2s call ann via p: plan basic seconds 60
-    at 60s call bob via p: plan basic seconds 60
+  report = report_of("""
+    at 1s change rise via d from 60s: local rate 12
+    at 1003ms crash d for 60s
+    at 2s call ann via a: plan basic seconds 60
+    at 60s call bob via a: plan basic seconds 60
     """)
 
   expect report == ok_with("""
     change     begun  timestamp       wait   finished  proposals
-    launch     0.000      5.001      7.007      9.007  h 5.001, p 4.000
-    rise    1000.000   1005.501  60001.000  61003.000  h 1005.501
+    launch     0.000      5.001      7.007      9.007  a 4.000, b 5.001, c 5.001
+    rise    1000.000   1005.501  60001.000  61003.000  b 1005.501
 
     scheduled       from     starts  late by  withdrawn by  too late
     rise       60000.000  60000.000        -  -             -
@@ -209,15 +180,15 @@ test "an undecided scheduled change holds only the reads from its time on" {
 }
 
 test "committed withdrawals are listed in line order, even those of an aborted change" {
-  report = reported("""
-    at 1s change rise via c from 60s: local rate 12
-    at 1001ms crash c for 1ms
-    at 3s withdraw rise as undo via p
-    at 2s withdraw rise as again via p
-    at 4s withdraw rise as lost via c
-    at 4001ms crash c for 1ms
-    at 62s withdraw rise as slower via p
-    at 61s withdraw rise as slow via p
+  report = report_of("""
+    at 1s change rise via d from 60s: local rate 12
+    at 1001ms crash d for 1ms
+    at 3s withdraw rise as undo via a
+    at 2s withdraw rise as again via a
+    at 4s withdraw rise as lost via d
+    at 4001ms crash d for 1ms
+    at 62s withdraw rise as slower via a
+    at 61s withdraw rise as slow via a
     """)
 
   expect report.rules_held and report.text.contains("""
@@ -228,24 +199,24 @@ test "committed withdrawals are listed in line order, even those of an aborted c
 }
 
 test "scheduled changes that waited too long for their coordinator never start" {
-  report = reported("""
-    at 50s crash c for 15s
-    at 51s change extra via p from 80s: spare rate 5
-    at 55s change rise via c from 60s: local rate 12
-    at 55s change promo via c from 90s: local rate 1
-    at 56s withdraw promo as undo via p
-    at 61s call ann via p: plan basic seconds 60
-    at 90s call bob via p: plan basic seconds 60
-    at 91s reprice ann via p
+  report = report_of("""
+    at 50s crash d for 15s
+    at 51s change extra via a from 80s: spare rate 5
+    at 55s change rise via d from 60s: local rate 12
+    at 55s change promo via d from 90s: local rate 1
+    at 56s withdraw promo as undo via a
+    at 61s call ann via a: plan basic seconds 60
+    at 90s call bob via a: plan basic seconds 60
+    at 91s reprice ann via a
     """)
 
   expect report == ok_with("""
     change      begun  timestamp    wait   finished  proposals
-    launch      0.000      5.001   7.007      9.007  h 5.001, p 4.000
+    launch      0.000      5.001   7.007      9.007  a 4.000, b 5.001, c 5.001
     extra   51000.000    aborted       -  54150.000  -
     rise    65000.000    aborted       -  65000.000  -
     promo   65000.000    aborted       -  65000.000  -
-    undo    56000.000  56008.001  13.010  56015.010  h 56008.001
+    undo    56000.000  56008.001  13.010  56015.010  b 56008.001
 
     scheduled       from   starts  late by  withdrawn by  too late
     extra      80000.000  aborted        -  -             -
@@ -260,8 +231,7 @@ test "scheduled changes that waited too long for their coordinator never start" 
 }
 
 test "a call on another node's bad clock doesn't lengthen a commit wait" {
-  report = reported_abc("""
-    shard d holds prices spare
+  report = report_of("""
     clock d drift 100000
     clock b doubt 2s drift 100000
     at 10s call bob via d: plan basic seconds 60
@@ -280,8 +250,8 @@ test "a call on another node's bad clock doesn't lengthen a commit wait" {
     """)
 }
 
-test "nor does a jump that its own clock has got over, or another's during the wait" {
-  report = reported_abc("""
+test "a commit wait isn't lengthened by a jump that its clock has got over, or by another's" {
+  report = report_of("""
     clock b doubt 2s drift 100000
     at 12s jump b by 1h
     at 13s call bob via a: plan basic seconds 60
@@ -306,28 +276,18 @@ test "nor does a jump that its own clock has got over, or another's during the w
     """)
 }
 
-// The next are about time limits.
-fn reported_abroad(lines: Str) -> Report {
-  reported(lines, """
-    shard plans holds plans basic
-    shard home holds prices local
-    shard abroad holds prices roam
-    at 0s change launch via plans: basic price local; local rate 10; roam rate 50
-    """)
-}
-
 test "a short limit aborts a change, and lets go of the calls that it held" {
-  report = reported_abroad("""
-    at 1s crash abroad for 5s
-    at 2s change rise via plans within 200ms: local rate 12; roam rate 60
-    at 2.1s call ann via plans: plan basic seconds 60
-    at 7s reprice ann via plans
+  report = report_of("""
+    at 1s crash c for 5s
+    at 2s change rise via a within 200ms: local rate 12; roam rate 60
+    at 2.1s call ann via a: plan basic seconds 60
+    at 7s reprice ann via a
     """)
 
   expect report == ok_with("""
     change     begun  timestamp   wait  finished  proposals
-    launch     0.000      5.001  7.007     9.007  abroad 5.001, home 5.001, plans 4.000
-    rise    2000.000    aborted      -  2200.000  home 2006.001
+    launch     0.000      5.001  7.007     9.007  a 4.000, b 5.001, c 5.001
+    rise    2000.000    aborted      -  2200.000  b 2006.001
 
     call  timestamp     asked     wait  held by  plan          price         seconds  cents
     ann    2100.000  2100.000  102.000  rise     basic@launch  local@launch       60     10
@@ -336,17 +296,17 @@ test "a short limit aborts a change, and lets go of the calls that it held" {
 }
 
 test "a long limit outlasts a shard's crash" {
-  report = reported_abroad("""
-    at 1s crash abroad for 5s
-    at 2s change rise via plans within 10s: local rate 12; roam rate 60
-    at 2.1s call ann via plans: plan basic seconds 60
-    at 9s call bob via plans: plan basic seconds 60
+  report = report_of("""
+    at 1s crash c for 5s
+    at 2s change rise via a within 10s: local rate 12; roam rate 60
+    at 2.1s call ann via a: plan basic seconds 60
+    at 9s call bob via a: plan basic seconds 60
     """)
 
   expect report == ok_with("""
     change     begun  timestamp    wait  finished  proposals
-    launch     0.000      5.001   7.007     9.007  abroad 5.001, home 5.001, plans 4.000
-    rise    2000.000   8359.176  15.361  8367.361  abroad 8359.176, home 2006.001
+    launch     0.000      5.001   7.007     9.007  a 4.000, b 5.001, c 5.001
+    rise    2000.000   8359.176  15.361  8367.361  b 2006.001, c 8359.176
 
     call  timestamp     asked      wait  held by  plan          price         seconds  cents
     ann    2100.000  2100.000  6269.361  rise     basic@launch  local@launch       60     10
@@ -355,16 +315,16 @@ test "a long limit outlasts a shard's crash" {
 }
 
 test "changes that begin together each end at their own limit" {
-  report = reported_abroad("""
-    at 1s crash abroad for 60s
-    at 2s change patient via plans within 5s: roam rate 60
-    at 2s change plain via plans: roam rate 70
-    at 2s change hasty via plans within 1us: roam rate 80
+  report = report_of("""
+    at 1s crash c for 60s
+    at 2s change patient via a within 5s: roam rate 60
+    at 2s change plain via a: roam rate 70
+    at 2s change hasty via a within 1us: roam rate 80
     """)
 
   expect report == ok_with("""
     change      begun  timestamp   wait  finished  proposals
-    launch      0.000      5.001  7.007     9.007  abroad 5.001, home 5.001, plans 4.000
+    launch      0.000      5.001  7.007     9.007  a 4.000, b 5.001, c 5.001
     patient  2000.000    aborted      -  7000.000  -
     plain    2000.000    aborted      -  5150.000  -
     hasty    2000.000    aborted      -  2000.001  -
@@ -374,19 +334,19 @@ test "changes that begin together each end at their own limit" {
 }
 
 test "a vote in the limit's microsecond is too late, and one just before it counts" {
-  report = reported_abroad("""
+  report = report_of("""
     network delay 100ms
-    at 1s change rise via plans within 200ms: local rate 12
-    at 2s change again via plans within 200001us: local rate 13
-    at 3s call ann via plans: plan basic seconds 60 started 2s
-    at 3s call bob via plans: plan basic seconds 60
+    at 1s change rise via a within 200ms: local rate 12
+    at 2s change again via a within 200001us: local rate 13
+    at 3s call ann via a: plan basic seconds 60 started 2s
+    at 3s call bob via a: plan basic seconds 60
     """)
 
   expect report == ok_with("""
     change     begun  timestamp   wait  finished  proposals
-    launch     0.000    104.050  0.000   200.000  abroad 104.050, home 104.050, plans 4.000
-    rise    1000.000    aborted      -  1200.000  home 1104.550
-    again   2000.000   2105.050  0.000  2200.000  home 2105.050
+    launch     0.000    104.050  0.000   200.000  a 4.000, b 104.050, c 104.050
+    rise    1000.000    aborted      -  1200.000  b 1104.550
+    again   2000.000   2105.050  0.000  2200.000  b 2105.050
 
     call  timestamp     asked     wait  held by  plan          price         seconds  cents
     ann    2000.000  3000.000  200.000  -        basic@launch  local@launch       60     10
@@ -395,18 +355,18 @@ test "a vote in the limit's microsecond is too late, and one just before it coun
 }
 
 test "a limit doesn't outlast its coordinator's crash, before or after the change begins" {
-  report = reported_abroad("""
-    at 1s crash plans for 2s
-    at 2s change rise via plans within 500ms: local rate 12
-    at 4s crash abroad for 10s
-    at 5s change gouge via plans within 60s: roam rate 90
-    at 6s crash plans for 1s
-    at 8s call ann via plans: plan basic seconds 60
+  report = report_of("""
+    at 1s crash a for 2s
+    at 2s change rise via a within 500ms: local rate 12
+    at 4s crash c for 10s
+    at 5s change gouge via a within 60s: roam rate 90
+    at 6s crash a for 1s
+    at 8s call ann via a: plan basic seconds 60
     """)
 
   expect report == ok_with("""
     change     begun  timestamp   wait  finished  proposals
-    launch     0.000      5.001  7.007     9.007  abroad 5.001, home 5.001, plans 4.000
+    launch     0.000      5.001  7.007     9.007  a 4.000, b 5.001, c 5.001
     rise    3000.000    aborted      -  3000.000  -
     gouge   5000.000    aborted      -  7000.000  -
 
@@ -416,20 +376,20 @@ test "a limit doesn't outlast its coordinator's crash, before or after the chang
 }
 
 test "a withdrawal ends at its own limit, and not at its change's" {
-  report = reported_abroad("""
-    at 1s change promo via plans from 60s within 100ms: local rate 5
-    at 2s isolate home for 1s
-    at 2s withdraw promo as hasty via plans within 300ms
-    at 2s withdraw promo as undo via plans
-    at 61s call ann via plans: plan basic seconds 60
+  report = report_of("""
+    at 1s change promo via a from 60s within 100ms: local rate 5
+    at 2s isolate b for 1s
+    at 2s withdraw promo as hasty via a within 300ms
+    at 2s withdraw promo as undo via a
+    at 61s call ann via a: plan basic seconds 60
     """)
 
   expect report == ok_with("""
     change     begun  timestamp    wait  finished  proposals
-    launch     0.000      5.001   7.007     9.007  abroad 5.001, home 5.001, plans 4.000
-    promo   1000.000   1005.501   8.008  1010.008  home 1005.501
+    launch     0.000      5.001   7.007     9.007  a 4.000, b 5.001, c 5.001
+    promo   1000.000   1005.501   8.008  1010.008  b 1005.501
     hasty   2000.000    aborted       -  2300.000  -
-    undo    2000.000   3556.776  10.559  3562.559  home 3556.776
+    undo    2000.000   3556.776  10.559  3562.559  b 3556.776
 
     scheduled       from     starts  late by  withdrawn by  too late
     promo      60000.000  withdrawn        -  undo          -
@@ -440,28 +400,19 @@ test "a withdrawal ends at its own limit, and not at its change's" {
 }
 
 test "a withdrawal with a long limit outlasts a shard's crash, and no call gets the price" {
-  report = reported_abroad("""
-    at 1s change promo via plans from 60s: local rate 5
-    at 2s crash home for 5s
-    at 2s withdraw promo as undo via plans within 10s
-    at 61s call ann via plans: plan basic seconds 60
+  report = report_of("""
+    at 1s change promo via a from 60s: local rate 5
+    at 2s crash b for 5s
+    at 2s withdraw promo as undo via a within 10s
+    at 61s call ann via a: plan basic seconds 60
     """)
 
   expect report.rules_held and report.text.contains("withdrawn        -  undo ")
   expect report.text.contains("local@launch       60     10\n")
 }
 
-fn reported_abc(lines: Str) -> Report {
-  reported(lines, """
-    shard a holds plans basic
-    shard b holds prices local
-    shard c holds prices roam
-    at 0s change launch via a: basic price local; local rate 10; roam rate 50
-    """)
-}
-
 test "a change that waited an hour for its coordinator doesn't override its correction" {
-  report = reported_abc("""
+  report = report_of("""
     at 1s crash a for 1h
     at 2s change typo via a: local rate 120
     at 30m change fix via b: local rate 12
@@ -480,7 +431,7 @@ test "a change that waited an hour for its coordinator doesn't override its corr
 }
 
 test "what waited its whole limit is aborted at the restart, and what waited less begins" {
-  report = reported_abc("""
+  report = report_of("""
     at 500ms change promo via b from 60s: local rate 5
     at 1s crash a for 5s
     at 2s change patient via a from 5s within 20s: local rate 12
@@ -515,7 +466,7 @@ test "what waited its whole limit is aborted at the restart, and what waited les
 }
 
 test "a withdrawal asks again as its limit nears, and finds its shard back" {
-  report = reported_abc("""
+  report = report_of("""
     at 500ms change promo via a from 60s: local rate 5
     at 1s crash b for 5s
     at 2s withdraw promo as undo via a within 6s
@@ -537,7 +488,7 @@ test "a withdrawal asks again as its limit nears, and finds its shard back" {
 }
 
 test "the last pauses before a limit are 50ms, and a change without one keeps the usual ones" {
-  report = reported_abc("""
+  report = report_of("""
     at 1s isolate b for 1950ms
     at 1s isolate c for 1970ms
     at 2s change rise via a within 1000001us: local rate 12
@@ -558,13 +509,12 @@ test "the last pauses before a limit are 50ms, and a change without one keeps th
 
 // The rest are about the warnings below the tables.
 test "calls with no amount are counted, once each, and zero cents is an amount" {
-  report = reported_abc("""
-    shard d holds prices new
+  report = report_of("""
     at 1s crash d for 5s
-    at 2s change mk via a: new rate 20
+    at 2s change mk via a: spare rate 20
     at 3s call ann via a: plan basic seconds 0
     at 3s call bob via a: plan basic seconds 60 started 0s
-    at 10s change move via a: basic price new
+    at 10s change move via a: basic price spare
     at 11s call cy via a: plan basic seconds 60
     at 12s reprice cy via a
     """)
@@ -578,8 +528,8 @@ test "calls with no amount are counted, once each, and zero cents is an amount" 
     call  timestamp      asked   wait  held by  plan          price         seconds  cents
     ann    3000.000   3000.000  2.000  -        basic@launch  local@launch        0      0
     bob       0.000   3000.000  0.000  -        no basic      -                  60      -
-    cy    11000.000  11000.000  2.000  -        basic@move    no new             60      -
-    cy    11000.000  12000.000  2.000  -        basic@move    no new             60      -
+    cy    11000.000  11000.000  2.000  -        basic@move    no spare           60      -
+    cy    11000.000  12000.000  2.000  -        basic@move    no spare           60      -
     """
 
   expect report == ok_with(tables, "Calls with no amount: 2.\n")
@@ -592,13 +542,13 @@ data Billed { started: Second, seconds: Second, is_repriced: Bool }
 test "the count is of just the calls whose rows show no amount, and is left out if there's none" (
   calls: List<Billed>,
 ) {
-  var lines = "at 2s change lose via p: basic price spare\nat 4s change mend via c: spare rate 0\n"
+  var lines = "at 2s change lose via a: basic price spare\nat 4s change mend via d: spare rate 0\n"
   for i, call in calls {
-    lines += "at {call.started}s call k{i} via p: plan basic seconds {10 * call.seconds}\n"
-    if call.is_repriced { lines += "at 9s reprice k{i} via c\n" }
+    lines += "at {call.started}s call k{i} via a: plan basic seconds {10 * call.seconds}\n"
+    if call.is_repriced { lines += "at 9s reprice k{i} via d\n" }
   }
 
-  report = reported(lines)
+  report = report_of(lines)
   rows = report.text.lines().filter(line => line.starts_with("k") and line.ends_with(" -"))
   unbilled = Set.of(rows.map(row => "{row.cut(' ').0}")).size
   expect unbilled == calls.count(call => call.started is 0 | 3 | 4)
@@ -608,7 +558,7 @@ test "the count is of just the calls whose rows show no amount, and is left out 
 }
 
 test "what commits after its limit gets a line, in line order, and what's just at it doesn't" {
-  report = reported_abc("""
+  report = report_of("""
     clock c doubt 2s
     at 21s change promo via a from 60s within 10008us: local rate 5
     at 22s withdraw promo as undo via a within 11007us

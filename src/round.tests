@@ -1,9 +1,8 @@
 import ./change { ChangeId, Writes }
 import ./tariff { Definition }
+import ./timing { around }
 
 const id = ChangeId { number: 7, coordinator: 0 }
-
-fn around(time: Micros) -> Reading { Reading { earliest: time - 5, latest: time + 5 } }
 
 fn prices_on(shard: NodeId) -> Writes {
   Map.of_pairs([("day{shard}", Definition.price(10)), ("night{shard}", Definition.price(5))])

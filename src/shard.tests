@@ -1,10 +1,9 @@
 import ./change { Kind }
 import ./tariff
+import ./timing { around }
 
 const first = ChangeId { number: 1, coordinator: 0 }
 const second = ChangeId { number: 2, coordinator: 0 }
-
-fn around(time: Micros) -> Reading { Reading { earliest: time - 5, latest: time + 5 } }
 
 fn local_price(kind: Kind = :ordinary) -> Share {
   Share { writes: Map.of_pairs([("local", tariff.Definition.price(10))]), kind }

@@ -1,15 +1,8 @@
 // A run's rules would also hold if its faults never happened, so these tests see that they do.
 import ./drift { Drift, DriftingClock, allowed_drift, setting_period }
+import ./helpers { any_length, entries_of, two_shard_trace, two_shards, up_to_three_settings }
 import ./parser
 import ./scenario { ShardSetup }
-
-const shards = "shard a holds plans basic\nshard b holds prices local\n"
-
-fn played(lines: Str) -> List<Entry> {
-  var entries = List<Entry>()
-  run(parser.parse(shards + lines), 1, entry => entries.push(entry))
-  entries
-}
 
 // Each call sends one query to `a` at 1s, and asks again if it has no answer 50ms later.
 fn calls(count: Size, via: Str) -> Text {
@@ -23,40 +16,41 @@ fn arrivals(entries: [Entry]) -> List<Micros> {
 test "the network loses its share of packets" {
   loss = each(10, 60)
   first_tries =
-    arrivals(played(calls(2000, "b") + "network loss {loss}")).count(at => at == 1_001_000)
+    arrivals(two_shard_trace(calls(2000, "b") + "network loss {loss}")).count(at => at == 1_001_000)
   expect (first_tries - 20 * (100 - loss)).abs() < 80
 }
 
 test "the network delivers its share of packets a second time" {
   repeat = each(10, 60)
-  times = arrivals(played(calls(2000, "b") + "network repeat {repeat}"))
+  times = arrivals(two_shard_trace(calls(2000, "b") + "network repeat {repeat}"))
   expect times[..2000].all(at => at == 1_001_000) and times[2000..].all(at => at == 1_002_000)
   expect (times.size - 2000 - 20 * repeat).abs() < 80
 }
 
 test "a packet takes the delay, and up to the jitter more" {
-  times = arrivals(played(calls(100, "b") + "network delay 2ms jitter 2us"))
+  times = arrivals(two_shard_trace(calls(100, "b") + "network delay 2ms jitter 2us"))
   expect Set.of(times).keys() == [1_002_000, 1_002_001, 1_002_002]
 }
 
 test "a node's messages to itself arrive at once, and once, whatever the network does" {
   faults = "network loss 99 repeat 99 jitter 1s\nat 0s isolate a for 2s"
-  expect arrivals(played(calls(20, "a") + faults)) == List.filled(20, 1_000_000)
+  expect arrivals(two_shard_trace(calls(20, "a") + faults)) == List.filled(20, 1_000_000)
 }
 
 test "a packet is lost if either end is cut off as it leaves or as it arrives" {
   node = each("a", "b")
   when = each("999.9ms", "1000.9ms")
-  expect arrivals(played(calls(1, "b") + "at {when} isolate {node} for 200us")) == [1_051_000]
+  expect arrivals(two_shard_trace(calls(1, "b") + "at {when} isolate {node} for 200us"))
+    == [1_051_000]
 }
 
 test "a short isolation doesn't end a long one" {
   faults = "at 0s isolate a for 1100ms\nat 1ms isolate a for 1ms"
-  expect arrivals(played(calls(1, "b") + faults)) == [1_151_000]
+  expect arrivals(two_shard_trace(calls(1, "b") + faults)) == [1_151_000]
 }
 
 test "a request is repeated at doubling pauses of up to a minute" {
-  tries = played(calls(1, "b") + "at 0s crash a for 4m")
+  tries = two_shard_trace(calls(1, "b") + "at 0s crash a for 4m")
     .filter(entry => entry.what is :missed(_, _))
     .map(entry => entry.time)
   expect List.filled_by(tries.size - 1, i => (tries[i + 1] - tries[i]) / 1000)
@@ -65,7 +59,7 @@ test "a request is repeated at doubling pauses of up to a minute" {
 
 // When a change that begins at zero asks for a vote that never comes.
 fn requests_within(limit: Micros) -> List<Micros> {
-  played("at 0s crash b for 2h\nat 0s change x via a within {limit}us: local rate 1")
+  two_shard_trace("at 0s crash b for 2h\nat 0s change x via a within {limit}us: local rate 1")
     .filter(entry => entry.what is :missed(_, :prepare(_, _)))
     .map(entry => entry.time - 1000)
 }
@@ -93,19 +87,20 @@ test "a vote is asked for at the usual pauses, or after half the time left, and 
 }
 
 test "a change that waited its whole limit sends its shards only the abort" {
-  heard = played("at 0s crash a for 1s\nat 0s change x via a within 1s: local rate 1")
+  heard = two_shard_trace("at 0s crash a for 1s\nat 0s change x via a within 1s: local rate 1")
     .filter(entry => entry.node == 1 and entry.what is :received(_, _))
   expect heard is [only] and only.what is :received(0, :decision(_, :aborted))
 }
 
 test "requests to a node that's down begin in order when it's back" {
-  asked = played(calls(3, "b") + "at 0s crash b for 2s").filter(entry => entry.what is :asked(_))
+  asked =
+    two_shard_trace(calls(3, "b") + "at 0s crash b for 2s").filter(entry => entry.what is :asked(_))
   expect asked.map(entry => (entry.time, entry.what))
     == [(2_000_000, :asked(0)), (2_000_000, :asked(1)), (2_000_000, :asked(2))]
 }
 
 fn settings_seen(lines: Str) -> List<Micros> {
-  played(lines).filter(entry => entry.what is :clock_set(_)).map(entry => entry.time)
+  two_shard_trace(lines).filter(entry => entry.what is :clock_set(_)).map(entry => entry.time)
 }
 
 test "a long wait hears only of its last setting, and of that only if it moves the end" {
@@ -119,27 +114,24 @@ test "a setting leaves alone a read that a repeat has already got past the clock
   expect settings_seen(held + "at 2s jump a by 1h") == []
 }
 
-// The rest are about waits on a clock. Their lengths go from nothing to several settings.
-fn any_length(edit rng: random.Rng) -> Micros {
-  rng.between(0, [0, 3, 20_000, 3 * setting_period][rng.below(4)])
+fn any_shift(edit rng: random.Rng) -> Micros {
+  any_length(edit rng, up_to_three_settings) * [-1, 1][rng.below(2)]
 }
-
-fn any_shift(edit rng: random.Rng) -> Micros { any_length(edit rng) * [-1, 1][rng.below(2)] }
 
 // Changes, calls and faults, many of them at or near a setting. No clock gains on the true time by
 // more than its doubt grows. The plan is never written, so each call is just one read, on `a`.
 fn around_settings(seed: Int) -> Scenario {
-  var rng = random.new(seed), text = shards + "network delay {rng.below(2)}ms\n"
+  var rng = random.new(seed), text = two_shards + "network delay {rng.below(2)}ms\n"
   for node in ["a", "b"] {
-    text += "clock {node} doubt {any_length(edit rng)}us offset {any_shift(edit rng)}us"
+    text += "clock {node} doubt {any_length(edit rng, up_to_three_settings)}us offset {any_shift(edit rng)}us"
     text += " drift {rng.between(-2 * allowed_drift, allowed_drift)}\n"
   }
 
   for i in 0..20 {
     node = ["a", "b"][rng.below(2)]
     event = match rng.below(10) {
-      0 => "crash {node} for {any_length(edit rng)}us"
-      1 => "isolate {node} for {any_length(edit rng)}us"
+      0 => "crash {node} for {any_length(edit rng, up_to_three_settings)}us"
+      1 => "isolate {node} for {any_length(edit rng, up_to_three_settings)}us"
       2..=4 => "jump {node} by {any_shift(edit rng)}us"
       5..=7 => "change c{i} via {node}: local rate 1"
       else => "call c{i} via {node}: plan basic seconds 1"
@@ -283,12 +275,6 @@ fn is_prompt(scene: Scenario, commit: Commit) -> Bool {
   true
 }
 
-fn entries_of(scene: Scenario, seed: Int) -> List<Entry> {
-  var entries = List<Entry>()
-  run(scene, seed, entry => entries.push(entry))
-  entries
-}
-
 test "a steady coordinator announces within 1us of its clock allowing it, whatever came before" (
   seed: Int,
   clocks: [(Drift, Bool); 2],
@@ -323,17 +309,16 @@ test "a bystander that reads its bad clock alters no step on any other node" (
   clocks: [(Drift, Bool); 2],
   at: u8,
 ) {
-  var scene = with_any_clocks(seed, clocks), alone = List<Entry>(), watched = List<Entry>()
-  run(scene, seed, entry => alone.push(entry))
+  var scene = with_any_clocks(seed, clocks)
+  alone = entries_of(scene, seed)
 
   scene.shards.push(ShardSetup { name: "c", clock: DriftingClock { offset: setting_period } })
   scene.events.push((Int(at) * 250_000, :crash(2, 0)))  // It reads its clock as it restarts.
-  run(scene, seed, entry => if entry.node != 2 { watched.push(entry) })
-  expect watched == alone
+  expect entries_of(scene, seed).filter(entry => entry.node != 2) == alone
 }
 
 test "in one microsecond, `within` aborts its change first, and the default limit comes later" {
-  aborted = played("""
+  aborted = two_shard_trace("""
     at 0s crash b for 1m
     at 0s change plain via a: local rate 1
     at 0s change limited via a within 3150ms: local rate 2
