@@ -1,7 +1,9 @@
 // What the tests of whole runs share: the lines that their scenarios begin with, and ways to play
 // them.
 import random
+import ./audit { Rule }
 import ./drift { setting_period }
+import ./inventor { Recipe, invent }
 import ./parser
 import ./record { Record }
 import ./report { Report }
@@ -61,4 +63,21 @@ pub const up_to_three_settings = Lengths { shortest: 0, scales: [0, 3, 20_000, 3
 
 pub fn any_length(edit rng: random.Rng, lengths: Lengths) -> Micros {
   rng.between(lengths.shortest, lengths.scales[rng.below(4)])
+}
+
+pub type FewShards = Int where 2 <= it <= 5
+
+pub fn invented(
+  seed: Int,
+  shards: FewShards,
+  bad_clocks: Bool,
+  schedules: Bool = false,
+) -> Scenario {
+  var text = ""
+  invent(Recipe { seed, shards, events: 60, bad_clocks, schedules }, line => text += "{line}\n")
+  parser.parse(text)
+}
+
+pub fn broken_rules(scene: Scenario, run: Record) -> List<Rule> {
+  Rule.all.filter(rule => not audit.breaches(rule, scene, run).is_empty())
 }

@@ -1,6 +1,7 @@
 // A run's rules would also hold if its faults never happened, so these tests see that they do.
 import ./drift { Drift, DriftingClock, allowed_drift, setting_period }
 import ./helpers { any_length, entries_of, two_shard_trace, two_shards, up_to_three_settings }
+import ./models { end_of_wait, reading_at }
 import ./parser
 import ./scenario { ShardSetup }
 
@@ -141,26 +142,6 @@ fn around_settings(seed: Int) -> Scenario {
   }
 
   parser.parse(text)
-}
-
-// What a clock says once the scenario's lines of that microsecond have been played.
-fn reading_at(scene: Scenario, node: NodeId, time: Micros) -> Reading {
-  var clock = copy scene.shards[node].clock
-  for (at, event) in scene.events.sorted_by(line => line.0) {
-    if at <= time and event is :jump(jumper, amount) and jumper == node { clock.jump(at, amount) }
-  }
-
-  clock.reading(time)
-}
-
-// A slow model of a wait. It looks at every setting, and after the time that was said to be left.
-fn end_of_wait(scene: Scenario, start: Entry, left: fn(Reading) -> Micros) -> Micros {
-  var time = start.time
-  loop {
-    rest = left(reading_at(scene, start.node, time))
-    if rest <= 0 { return time }
-    time += min(rest, setting_period - time % setting_period)
-  }
 }
 
 test "each change is announced once, just when a node that looked at every setting would" (
