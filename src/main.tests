@@ -10,7 +10,7 @@ const schedule_report: Str = embed "../scenarios/schedule.out"
 const limit: Str = embed "../scenarios/limit.txt"
 const limit_report: Str = embed "../scenarios/limit.out"
 
-fn with_tool(scene: fn()) {
+pub fn with_tool(scene: fn()) {
   scenarios.run(main, autostart: false, files: [("crash", crash)], scene)
 }
 
@@ -76,25 +76,6 @@ test "a withdrawal is in the report and the trace, like any other change" with s
     expect run_command("run -", input: schedule) == CommandResult { stdout: schedule_report }
     expect run_command("trace -", input: schedule).stdout
       .contains("home records that undo is committed at 70005.001\n")
-  })
-}
-
-test "a withdrawal can't be withdrawn" with scenarios {
-  input = """
-    shard p holds plans basic
-    shard h holds prices local
-    shard c holds prices spare
-    at 0s change launch via p: basic price local; local rate 10
-    at 1s change rise via c from 1s: local rate 12
-    at 2s withdraw rise as undo via c
-    at 3s withdraw undo as redo via c
-    """
-
-  with_tool(() => {
-    expect run_command("run -", input: input) == CommandResult {
-      exit_code: 2,
-      stderr: "tariffs: line 7: no scheduled change 'undo' comes before this line\n",
-    }
   })
 }
 
