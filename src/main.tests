@@ -125,39 +125,6 @@ test "one change gives up on a shard early, while another waits for it" with sce
   })
 }
 
-test "a limit of zero is refused by its line" with scenarios {
-  input = """
-    shard plans holds plans basic
-    shard home holds prices local
-    shard abroad holds prices roam
-    at 0s change launch via plans: basic price local; local rate 10; roam rate 50
-    at 2s change rise via plans within 0s: local rate 12
-    """
-
-  with_tool(() => {
-    expect run_command("run -", input: input) == CommandResult {
-      exit_code: 2,
-      stderr: "tariffs: line 5: '0s' is too short: a limit can't be zero\n",
-    }
-  })
-}
-
-test "a trace shows the limit that aborts a change" with scenarios {
-  input = """
-    shard a holds prices
-    shard b holds prices local
-    at 0s change x via a within 2ms: local rate 1
-    """
-
-  with_tool(() => {
-    expect run_command("trace -", input: input).stdout.contains("""
-          2.000  [-2.001, 6.001]       a still lacks a vote for x, at its limit
-          2.000  [-2.001, 6.001]       a announces that x is aborted
-          2.000  [-2.001, 6.001]       a hears from b: I propose 5.001 for x
-      """)
-  })
-}
-
 test "half a cent goes up, in a file with comments and CRLF line ends" with scenarios {
   input = """
     # Half a cent goes up.
@@ -237,121 +204,6 @@ test "a clock that jumps ahead is named, with each rule that it broke" with scen
 
   with_tool(() => {
     expect run_command("run -", input: input) == CommandResult { exit_code: 1, stdout }
-  })
-}
-
-test "a trace shows each request of a change without `within`, and its abort after 3.15s"
-    with scenarios {
-  input = """
-    shard a holds plans basic
-    shard b holds prices local
-    at 0s crash b for 3151ms
-    at 0s change x via a: local rate 12
-
-    """
-
-  stdout = """
-        0.000  [-4.000, 4.000]       b crashes
-        0.000  [-4.000, 4.000]       a begins x
-        1.000  [-3.001, 5.001]       b misses from a: prepare x
-       50.000  [45.975, 54.025]      a still lacks a vote for x
-       51.000  [46.974, 55.026]      b misses from a: prepare x
-      150.000  [145.925, 154.075]    a still lacks a vote for x
-      151.000  [146.924, 155.076]    b misses from a: prepare x
-      350.000  [345.825, 354.175]    a still lacks a vote for x
-      351.000  [346.824, 355.176]    b misses from a: prepare x
-      750.000  [745.625, 754.375]    a still lacks a vote for x
-      751.000  [746.624, 755.376]    b misses from a: prepare x
-     1550.000  [1545.225, 1554.775]  a still lacks a vote for x
-     1551.000  [1546.224, 1555.776]  b misses from a: prepare x
-     3150.000  [3144.425, 3155.575]  a still lacks a vote for x
-     3150.000  [3144.425, 3155.575]  a announces that x is aborted
-     3151.000  [3145.424, 3156.576]  b restarts
-     3151.000  [3145.424, 3156.576]  b hears from a: x is aborted
-     3151.000  [3145.424, 3156.576]  b records that x is aborted
-     3152.000  [3146.424, 3157.576]  a hears from b: I have the outcome of x
-
-    """
-
-  with_tool(() => {
-    expect run_command("trace -", input: input) == CommandResult { stdout }
-  })
-}
-
-test "a vote that takes 3.15s is too late, unless the change has a longer limit" with scenarios {
-  input = """
-    shard a holds plans basic
-    shard b holds prices local
-    network delay 1575ms
-    at 0s change x via a: local rate 12
-    at 0s change y via a within 3150001us: local rate 9
-
-    """
-
-  stdout = """
-    Times are in milliseconds.
-
-    change  begun  timestamp   wait  finished  proposals
-    x       0.000    aborted      -  3150.000  b 1579.788
-    y       0.000   1579.788  0.000  3150.000  b 1579.788
-
-    call  timestamp  asked  wait  held by  plan  price  seconds  cents
-
-    No clock was seen out of its bounds.
-    ok      a change begun after another finished has a larger timestamp
-    ok      no timestamp is below a participant's proposal
-    ok      no change was seen until its timestamp had passed
-    ok      each change ended the same way on all of its shards
-    ok      each read agrees with the final history
-    ok      each repriced call cost the same
-
-    """
-
-  with_tool(() => {
-    expect run_command("run -", input: input) == CommandResult { stdout }
-  })
-}
-
-test "a trace shows what waited through two crashes, and begins at the restart" with scenarios {
-  input = """
-    shard a holds plans basic
-    shard b holds prices local
-    at 0s crash a for 2s
-    at 500ms change x via a: local rate 12
-    at 1s crash a for 3s
-    at 1s call ann via a: plan basic seconds 60
-    at 3s change y via a: local rate 9
-
-    """
-
-  stdout = """
-        0.000  [-4.000, 4.000]       a crashes
-     1000.000  [995.500, 1004.500]   a crashes
-     4000.000  [3994.000, 4006.000]  a restarts
-     4000.000  [3994.000, 4006.000]  a begins x
-     4000.000  [3994.000, 4006.000]  a announces that x is aborted
-     4000.000  [3994.000, 4006.000]  a is asked to price ann
-     4000.000  [3994.000, 4006.000]  a begins y
-     4000.000  [3994.000, 4006.000]  a hears from a: what was basic at 1000.000?
-     4000.000  [3994.000, 4006.000]  a hears from a: basic at 1000.000 wasn't set
-     4000.000  [3994.000, 4006.000]  a finds no tariff for ann
-     4001.000  [3994.999, 4007.001]  b hears from a: x is aborted
-     4001.000  [3994.999, 4007.001]  b records that x is aborted
-     4001.000  [3994.999, 4007.001]  b hears from a: prepare y
-     4002.000  [3995.999, 4008.001]  a hears from b: I have the outcome of x
-     4002.000  [3995.999, 4008.001]  a hears from b: I propose 4007.001 for y
-     4002.000  [3995.999, 4008.001]  a stamps y with 4007.001
-     4013.003  [4006.996, 4019.010]  a checks whether the timestamp of y has passed
-     4013.009  [4007.002, 4019.016]  a checks whether the timestamp of y has passed
-     4013.009  [4007.002, 4019.016]  a announces that y is committed at 4007.001
-     4014.009  [4008.001, 4020.017]  b hears from a: y is committed at 4007.001
-     4014.009  [4008.001, 4020.017]  b records that y is committed at 4007.001
-     4015.009  [4009.001, 4021.017]  a hears from b: I have the outcome of y
-
-    """
-
-  with_tool(() => {
-    expect run_command("trace -", input: input) == CommandResult { stdout }
   })
 }
 

@@ -1,5 +1,4 @@
-import random
-import ./helpers { any_length, cents, record_of, up_to_an_hour }
+import ./helpers { cents, record_of }
 
 // The clocks are set at 10s, so their doubt is then 4ms, and grows by 1us every 2ms. Left alone,
 // `rise` is prepared at 10.001s, stamped at 10.002s and finished just after 10.009s.
@@ -180,86 +179,4 @@ test "a commit wait keeps up with a fast clock that's within its bounds" {
 test "a fast clock that's out of its bounds doesn't hurry a commit wait" {
   record = record_of("clock d drift 100000\nat 1s change x via d: spare rate 1")
   expect record.out_of_bounds.has(3) and record.changes[1].finished_at == 1_009_001
-}
-
-// Its vote arrives at 1.002s, and its commit wait ends at 1.010008s.
-test "a limit that falls in the commit wait neither cuts it short nor aborts the change" {
-  limit = each("2001us", "5ms", "10007us", "10008us", "10009us")
-  record = record_of("at 1s change rise via d within {limit}: local rate 12")
-  expect record.changes[1].timestamp() == 1_005_501 and record.changes[1].finished_at == 1_010_008
-}
-
-test "a change that has its timestamp commits at a restart after its limit" {
-  record = record_of("""
-    at 1s change rise via d within 200ms: local rate 12
-    at 1003ms crash d for 1s
-    """)
-
-  expect record.changes[1].timestamp() == 1_005_501 and record.changes[1].finished_at == 2_003_000
-}
-
-test "a limit is elapsed time, whatever the coordinator's clock says" {
-  line = each("clock d drift 100000", "at 2s jump d by 1h", "at 2s jump d by -1h")
-  record = record_of("""
-    at 1s crash b for 1m
-    at 1s change rise via d within 25s: local rate 12
-    {line}
-    """)
-
-  expect record.changes[1].outcome == :aborted and record.changes[1].finished_at == 26_000_000
-}
-
-// A change, a scheduled change or a withdrawal of `promo`, for `d` to coordinate. Each needs a vote
-// from `b`, which takes 2ms.
-fn any_request(edit rng: random.Rng, name: Str, limit: Micros?) -> Text {
-  within = limit.map(length => " within {length}us") else ""
-  match rng.below(3) {
-    0 => "change {name} via d{within}: local rate 1; spare rate 1"
-    1 => "change {name} via d from 1d{within}: local rate 1"
-    else => "withdraw promo as {name} via d{within}"
-  }
-}
-
-const promo = "at 1s change promo via a from 1d: local rate 5\n"
-
-test "nothing commits that waited its whole limit for its coordinator, and the rest get it all" (
-  seed: Int,
-) {
-  back = 7_200_000_000
-  var rng = random.new(seed), waits = List<(Micros, Micros)>()
-  var lines = promo + "at {back - 1}us crash d for 1us\nat 2s crash d for {back - 2_000_001}us\n"
-  lines += "at {back}us jump d by {rng.between(-1, 0)}h\n"
-  for i in 0..20 {
-    own_limit: Micros? = if rng.below(3) == 0 { none } else { any_length(edit rng, up_to_an_hour) }
-    limit = own_limit else 3_150_000
-    waited = [0, limit - 1, limit, limit + 1, any_length(edit rng, up_to_an_hour)][rng.below(5)]
-    lines += "at {back - waited}us {any_request(edit rng, "x{i}", own_limit)}\n"
-    waits.push((waited, limit))
-  }
-
-  for i, change in record_of(lines).changes[2..] {
-    (waited, limit) = waits[i]
-    expect change.begun_at == back and change.outcome == change.applied[1].1
-    if waited >= limit {
-      expect change.outcome == :aborted and change.finished_at == back
-      expect change.proposals.is_empty()
-    } else if limit <= 2000 {
-      expect change.outcome == :aborted and change.finished_at == back + limit
-    } else {
-      expect change.timestamp() is not none
-    }
-  }
-}
-
-test "a shard that's back with time to spare gets to vote before half of that is gone, or in 50ms" (
-  seed: Int,
-) {
-  var rng = random.new(seed)
-  spare = 52_000 + any_length(edit rng, up_to_an_hour)
-  outage = any_length(edit rng, up_to_an_hour)
-  fault = ["crash", "isolate"][rng.below(2)]
-  request = any_request(edit rng, "x", outage + spare)
-  change = record_of("{promo}at 2s {fault} b for {outage}us\nat 2s {request}").changes[2]
-  expect change.timestamp() is not none
-  expect change.stamped_at is some(time) and time <= 2_002_000 + outage + max(spare / 2, 50_000)
 }

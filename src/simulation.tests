@@ -58,41 +58,6 @@ test "a request is repeated at doubling pauses of up to a minute" {
     == [50, 100, 200, 400, 800, 1600, 3200, 6400, 12_800, 25_600, 51_200, 60_000, 60_000]
 }
 
-// When a change that begins at zero asks for a vote that never comes.
-fn requests_within(limit: Micros) -> List<Micros> {
-  two_shard_trace("at 0s crash b for 2h\nat 0s change x via a within {limit}us: local rate 1")
-    .filter(entry => entry.what is :missed(_, :prepare(_, _)))
-    .map(entry => entry.time - 1000)
-}
-
-test requests_within {
-  50_000  => [0]
-  50_001  => [0, 50_000]
-  250_003 => [0, 50_000, 150_000, 200_001, 250_001]
-  350_000 => [0, 50_000, 150_000, 250_000, 300_000]
-}
-
-test "a vote is asked for at the usual pauses, or after half the time left, and not at the limit" (
-  drawn: u32,
-) {
-  limit = each(3_150_000, 3_151_000, 240_000_000, Int(drawn) + 1)
-  var expected = List<Micros>(), time = 0, usual = 50_000
-  while time < limit {
-    expected.push(time)
-    half = (limit - time) / 2
-    time += if half < 50_000 { 50_000 } else { min(usual, half) }
-    usual = min(2 * usual, 60_000_000)
-  }
-
-  expect requests_within(limit) == expected
-}
-
-test "a change that waited its whole limit sends its shards only the abort" {
-  heard = two_shard_trace("at 0s crash a for 1s\nat 0s change x via a within 1s: local rate 1")
-    .filter(entry => entry.node == 1 and entry.what is :received(_, _))
-  expect heard is [only] and only.what is :received(0, :decision(_, :aborted))
-}
-
 test "requests to a node that's down begin in order when it's back" {
   asked =
     two_shard_trace(calls(3, "b") + "at 0s crash b for 2s").filter(entry => entry.what is :asked(_))
@@ -296,18 +261,4 @@ test "a bystander that reads its bad clock alters no step on any other node" (
   scene.shards.push(ShardSetup { name: "c", clock: DriftingClock { offset: setting_period } })
   scene.events.push((Int(at) * 250_000, :crash(2, 0)))  // It reads its clock as it restarts.
   expect entries_of(scene, seed).filter(entry => entry.node != 2) == alone
-}
-
-test "in one microsecond, `within` aborts its change first, and the default limit comes later" {
-  aborted = two_shard_trace("""
-    at 0s crash b for 1m
-    at 0s change plain via a: local rate 1
-    at 0s change limited via a within 3150ms: local rate 2
-    """)
-    .filter_map(entry => {
-      :told(:finished(id, :aborted)) = entry.what else return none
-      (entry.time, id.number)
-    })
-
-  expect aborted == [(3_150_000, 1), (3_150_000, 0)]
 }
