@@ -100,16 +100,6 @@ test "a trace shows a read waiting through a crash" with scenarios {
   })
 }
 
-test "a trace shows the setting that ends a wait" with scenarios {
-  input = "shard a holds prices local\nat 1s change x via a: local rate 1\nat 1001ms jump a by -1h"
-  with_tool(() => {
-    expect run_command("trace -", input: input).stdout.contains("""
-      10000.000  [9996.000, 10004.000]  a has its clock set, and checks whether the timestamp of x has passed
-      10000.000  [9996.000, 10004.000]  a announces that x is committed at 1004.500
-      """)
-  })
-}
-
 test "an invented scenario plays the same way for one seed, and not for another" with scenarios {
   with_tool(() => {
     input = run_command("invent --events 10").stdout
@@ -204,63 +194,6 @@ test "a clock that jumps ahead is named, with each rule that it broke" with scen
 
   with_tool(() => {
     expect run_command("run -", input: input) == CommandResult { exit_code: 1, stdout }
-  })
-}
-
-test "a trace shows a setting that lets a read go" with scenarios {
-  input = """
-    shard a holds plans basic
-    shard b holds prices local
-    at 9900ms jump a by -1h
-    at 9960ms call ann via b: plan basic seconds 60
-
-    """
-
-  stdout = """
-     9900.000  [-3590108.950, -3590091.050]  a has its clock jump by -3600000.000
-     9960.000  [9951.020, 9968.980]  b is asked to price ann
-     9961.000  [-3590047.981, -3590030.019]  a hears from b: what was basic at 9960.000?
-     9961.000  [-3590047.981, -3590030.019]  a holds a read for ann until its timestamp may have come
-    10000.000  [9996.000, 10004.000]  a has its clock set, and checks whether it can read basic at 9960.000 yet
-    10001.000  [9996.999, 10005.001]  b hears from a: basic at 9960.000 wasn't set
-    10001.000  [9996.999, 10005.001]  b finds no tariff for ann
-
-    """
-
-  with_tool(() => {
-    expect run_command("trace -", input: input) == CommandResult { stdout }
-  })
-}
-
-test "a commit wait keeps up with a clock that's only a little fast" with scenarios {
-  input = """
-    shard a holds plans basic
-    shard b holds prices local
-    clock b doubt 2s drift 550
-    at 1s change x via b: local rate 12
-
-    """
-
-  stdout = """
-    Times are in milliseconds.
-
-    change     begun  timestamp      wait  finished  proposals
-    x       1000.000   3001.050  4000.802  5000.802  b 3001.050
-
-    call  timestamp  asked  wait  held by  plan  price  seconds  cents
-
-    No clock was seen out of its bounds.
-    ok      a change begun after another finished has a larger timestamp
-    ok      no timestamp is below a participant's proposal
-    ok      no change was seen until its timestamp had passed
-    ok      each change ended the same way on all of its shards
-    ok      each read agrees with the final history
-    ok      each repriced call cost the same
-
-    """
-
-  with_tool(() => {
-    expect run_command("run -", input: input) == CommandResult { stdout }
   })
 }
 

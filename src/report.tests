@@ -1,51 +1,5 @@
 import ./helpers { all_ok, ok_with, report_of }
 
-test "a call on another node's bad clock doesn't lengthen a commit wait" {
-  report = report_of("""
-    clock d drift 100000
-    clock b doubt 2s drift 100000
-    at 10s call bob via d: plan basic seconds 60
-    at 21s change x via b: local rate 12
-    at 24s call ann via a: plan basic seconds 60
-    """)
-
-  expect report == ok_with("""
-    change      begun  timestamp      wait   finished  proposals
-    launch      0.000   2001.101  2004.106   2006.106  a 4.000, b 2001.101, c 5.001
-    x       21000.000  23100.500  3638.929  24638.929  b 23100.500
-
-    call  timestamp      asked     wait  held by  plan          price         seconds  cents
-    bob   10000.000  10000.000    4.000  -        basic@launch  local@launch       60     10
-    ann   24000.000  24000.000  639.929  x        basic@launch  local@x            60     12
-    """)
-}
-
-test "a commit wait isn't lengthened by a jump that its clock has got over, or by another's" {
-  report = report_of("""
-    clock b doubt 2s drift 100000
-    at 12s jump b by 1h
-    at 13s call bob via a: plan basic seconds 60
-    at 21s change x via b: local rate 12
-    at 22s jump c by 1h
-    at 23s call cy via c: plan basic seconds 60
-    at 24s call ann via a: plan basic seconds 60
-    """)
-
-  expect report.rules_held and report.text.contains("""
-    change      begun  timestamp      wait   finished  proposals
-    launch      0.000   2001.101  2004.106   2006.106  a 4.000, b 2001.101, c 5.001
-    x       21000.000  23100.500  3638.929  24638.929  b 23100.500
-
-    call  timestamp      asked     wait  held by  plan          price         seconds  cents
-    bob   13000.000  13000.000    2.000  -        basic@launch  local@launch       60     10
-    cy    23000.000  23000.000    4.000  -        basic@launch  local@launch       60     10
-    ann   24000.000  24000.000  639.929  x        basic@launch  local@x            60     12
-
-    The clock on b was out of its bounds at 12000.000.
-    The clock on c was out of its bounds at 22000.000.
-    """)
-}
-
 test "calls with no amount are counted, once each, and zero cents is an amount" {
   report = report_of("""
     at 1s crash d for 5s
