@@ -1,6 +1,7 @@
 // These tests run the real main on a simulated machine.
 import server/scenarios { CommandResult, run_command }
 
+const readme: Str = embed "../README.md"
 const crash: Str = embed "../scenarios/crash.txt"
 const crash_report: Str = embed "../scenarios/crash.out"
 const lying_clock: Str = embed "../scenarios/lying-clock.txt"
@@ -12,6 +13,15 @@ const limit_report: Str = embed "../scenarios/limit.out"
 
 pub fn with_tool(scene: fn()) {
   scenarios.run(main, autostart: false, files: [("crash", crash)], scene)
+}
+
+test "the README's first scenario prints just what it shows" with scenarios {
+  text = readme.replace("\n    ", "\n")
+  input = (text.cut_text("<<'END'\n").1 else "").cut_text("END\n").0
+  with_tool(() => {
+    played = run_command("run -", input: input)
+    expect played.exit_code == 0 and text.contains("this report:\n\n{played.stdout}\n")
+  })
 }
 
 test "a run prints its timestamps, waits and priced calls" with scenarios {
