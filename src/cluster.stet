@@ -20,6 +20,10 @@ pub data Effects {
   notices: List<Notice> = [],
 }
 
+pub fn Effects.is_empty(self) -> Bool {
+  @sent.is_empty() and @timers.is_empty() and @notices.is_empty()
+}
+
 pub type Cluster {
   pub readonly nodes: List<Node>,
   pub readonly in_flight: Map<PacketId, Packet> = Map(),

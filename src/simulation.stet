@@ -147,7 +147,7 @@ fn Simulation.prompt(edit self, node: NodeId, take prompt: Prompt) {
     :price(id, _) => @note(node, :asked(id))
     :restart => @note(node, :restarted)
     // What it was waiting for has already come.
-    :timer(_) | :clock_set(_) if effects == Effects {} => {}
+    :timer(_) | :clock_set(_) if effects.is_empty() => return
     :timer(timer) => @note(node, :woke(timer))
     :clock_set(timer) => @note(node, :clock_set(timer))
   }
